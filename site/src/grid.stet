@@ -1,0 +1,82 @@
+// The map's squares, and the rule for which of them join.
+
+pub const side = 23
+pub const square_count = side * side
+
+// Squares are numbered in reading order, so the one above a square is `square - side`.
+pub type Square = Int where 0 <= it < square_count
+pub type Terrain = water | land
+
+pub fn column_of(square: Square) -> Int { square % side }
+pub fn row_of(square: Square) -> Int { square / side }
+
+pub fn square_at(column: Int, row: Int) -> Square? {
+  if 0 <= column < side and 0 <= row < side { row * side + column } else { none }
+}
+
+// The outermost squares stand for the open sea, which goes on beyond the map.
+pub fn is_rim(square: Square) -> Bool {
+  square < side or square >= square_count - side or square % side == 0 or square % side == side - 1
+}
+
+// This counts the end of one row as next to the start of the row below. Both are open sea, and so
+// are joined in any case.
+pub fn share_edge(a: Square, b: Square) -> Bool {
+  b == a + 1 or b == a - 1 or b == a + side or b == a - side
+}
+
+pub fn share_corner(a: Square, b: Square) -> Bool {
+  b == a + side + 1 or b == a + side - 1 or b == a - side + 1 or b == a - side - 1
+}
+
+// One square's worth of a cluster that's being laid on the map.
+pub data Patch { square: Square, terrain: Terrain } where not is_rim(square)
+
+pub type Grid { terrain: List<Terrain> }
+  claim @terrain.size == square_count
+  // Nothing is ever built on the rim.
+  claim every square in 0..square_count {
+    if is_rim(square) { @terrain[square] == :water }
+  }
+
+pub fn Grid.new() -> Grid { Grid { terrain: List.filled(square_count, Terrain.water) } }
+
+pub fn Grid.at(self, square: Square) -> Terrain { @terrain[square] }
+
+pub fn Grid.joins(self, a: Square, b: Square) -> Bool {
+  // Land joins at corners, water joins only along edges, and neither joins the other.
+  claim result == match (@at(a), @at(b)) {
+    (:land, :land) => share_edge(a, b) or share_corner(a, b)
+    (:water, :water) => share_edge(a, b)
+    else => false
+  }
+
+  @at(a) == @at(b) and (share_edge(a, b) or (@at(a) == :land and share_corner(a, b)))
+}
+
+pub fn Grid.joined_to(self, square: Square) -> List<Square> {
+  claim every other in result { @joins(square, other) }
+  claim every other in 0..square_count {
+    if @joins(square, other) { result.has(other) }
+  }
+
+  var joined = List<Square>()
+  for step in [-side - 1, -side, -side + 1, -1, 1, side - 1, side, side + 1] {
+    if Square.of(square + step) is some(other) and @joins(square, other) { joined.push(other) }
+  }
+
+  joined
+}
+
+// Each patch replaces whatever was on its square.
+pub fn Grid.lay(edit self, patches: [Patch]) {
+  claim every square in 0..square_count {
+    if patches.any(patch => patch.square == square) {
+      any patch in patches { patch.square == square and @at(square) == patch.terrain }
+    } else {
+      @at(square) == (old self).at(square)
+    }
+  }
+
+  for patch in patches { @terrain[patch.square] = patch.terrain }
+}

@@ -1,4 +1,5 @@
 // Helpers that let a test draw a map as text.
+import random
 import ./cluster { Cluster }
 import ./grid { Grid, Patch, Square }
 
@@ -14,5 +15,39 @@ pub fn patches(sketch: Str, column: Int = 1, row: Int = 1) -> List<Patch> {
 pub fn grid_of(sketch: Str) -> Grid {
   var drawn = Grid()
   drawn.lay(patches(sketch))
+  drawn
+}
+
+// Square rings about the middle of the map, alternately land and water, which is as deep as it
+// goes.
+pub fn bullseye() -> Grid {
+  var drawn = Grid()
+  for row in 1..=21 {
+    for column in 1..=21 {
+      if max((row - 11).abs(), (column - 11).abs()) % 2 == 0 {
+        drawn.lay(patches("#", column, row))
+      }
+    }
+  }
+
+  drawn
+}
+
+// Single squares of land or water, anywhere inside the rim.
+pub fn specks(edit rng: random.Rng, count: Size) -> List<Patch> {
+  var scattered = List<Patch>()
+  for _ in 0..count {
+    square = at(rng.between(1, 21), rng.between(1, 21))
+    scattered.push(Patch { square, terrain: if rng.chance(0.5) { :land } else { :water } })
+  }
+
+  scattered
+}
+
+// A bullseye with anything from a few specks on it to so many that it's only noise.
+pub fn weathered_map(seed: Int) -> Grid {
+  var rng = random.new(seed), drawn = bullseye()
+  count = rng.below(30).pow(2)
+  drawn.lay(specks(edit rng, count))
   drawn
 }

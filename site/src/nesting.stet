@@ -38,7 +38,7 @@ pub fn parent_of(regions: Regions, region: Size) -> Size? {
   regions.of(first - side)
 }
 
-spec fn ancestor_count(regions: Regions, region: Size) -> Int {
+pub spec fn ancestor_count(regions: Regions, region: Size) -> Int {
   require region < regions.count()
   claim result >= 0
   decreases region

@@ -147,7 +147,7 @@ pub fn Regions.of(self, square: Square) -> Size {
 }
 
 pub fn Regions.squares_in(self, region: Size) -> List<Square> {
-  claim every square in 0..square_count { result.has(square) == (@of(square) == region) }
+  claim result == range_list(0, square_count).filter(square => @of(square) == region)
 
   var squares = List<Square>()
   for square in 0..square_count {

@@ -1,0 +1,59 @@
+import random
+import ./sketches { at, patches, specks }
+
+fn name_at(atlas: Atlas, column: Int, row: Int) -> Text {
+  atlas.place_at(at(column, row)).title.name
+}
+
+test "the larger island keeps its name, though it's younger and further right" {
+  before = Atlas(1).after(patches("##")).after(patches("...###"))
+  merged = before.after(patches("..#"))
+  expect merged.places.map(place => place.title.name) == ["The Sea", name_at(before, 4, 1)]
+}
+
+test "between islands of one size, the older keeps its name" {
+  (older, younger) = each((1, 4), (4, 1))
+  before = Atlas(1).after(patches("##", older)).after(patches("##", younger))
+  merged = before.after(patches("#", 3, 2))
+  expect merged.places.map(place => place.title.name) == ["The Sea", name_at(before, older, 1)]
+}
+
+test "sizes are compared as they were before the cluster landed" {
+  before = Atlas(1).after(patches("##.###"))
+  expect name_at(before.after(patches("..#.~~")), 1, 1) == name_at(before, 4, 1)
+}
+
+test "the larger lake keeps its name" {
+  before = Atlas(1).after(patches("###### #~#~~# ######"))
+  expect name_at(before.after(patches("~", 3, 2)), 2, 2) == name_at(before, 4, 2)
+}
+
+test "the sea keeps its name when most of it is walled off, and when that lake drains" {
+  wall = "#".repeat(21)
+  walled = Atlas(1).after(patches("{wall} {"#...................# ".repeat(19)} {wall}"))
+  expect walled.places.map(place => place.area()) == [88, 80, 361]
+  expect name_at(walled, 0, 0) == "The Sea" and name_at(walled, 11, 11) != "The Sea"
+  expect name_at(walled.after(patches("~", 5, 1)), 11, 11) == "The Sea"
+}
+
+test "the larger piece of a split island keeps its name, and the other gets a new one" {
+  before = Atlas(1).after(patches("######"))
+  split = before.after(patches("..~"))
+  expect name_at(split, 4, 1) == name_at(before, 1, 1)
+  expect name_at(split, 1, 1) != name_at(before, 1, 1)
+}
+
+test "an island keeps its name when a ring closes round it" {
+  before = Atlas(1).after(patches("#", 3, 3))
+  ringed = before.after(patches("##### #...# #...# #...# #####"))
+  expect name_at(ringed, 3, 3) == name_at(before, 3, 3)
+  expect ringed.deepest().depth == 3
+}
+
+test "however the map is changed, no two places share a name" (seed: Int) {
+  var rng = random.new(seed), atlas = Atlas(seed)
+  for _ in 0..12 {
+    atlas = atlas.after(specks(edit rng, 60))
+    expect Set.of(atlas.places.map(place => place.title.name)).size == atlas.places.size
+  }
+}

@@ -19,6 +19,11 @@ pub data Place {
 pub fn Place.area(self) -> Size { @squares.size }
 pub fn Place.is_sea(self) -> Bool { @parent is none }
 
+// Its name as it's written in the middle of a sentence.
+pub fn Place.mention(self) -> Text {
+  if @is_sea() { "the sea" } else { @title.name }
+}
+
 // The sea goes on beyond the map, so it's larger than any lake, however few of its squares show.
 pub fn Place.outranks(self, other: Place) -> Bool {
   if @is_sea() != other.is_sea() { return @is_sea() }

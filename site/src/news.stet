@@ -1,0 +1,94 @@
+// Tells what a turn did to the map, or what it would do.
+import ./atlas { Atlas }
+import ./grid { Terrain }
+import ./nesting { Depth }
+import ./place { Place }
+
+pub type Change =
+  | formed(inside: Text)
+  | merged(into: Text, depth: Depth)
+  | moved(depth: Depth)
+  | wiped_out
+
+// The depth is what it was before the turn, unless the place is new.
+pub data Event { key id: Size, name: Text, terrain: Terrain, depth: Depth, change: Change }
+
+fn event(place: Place, take change: Change) -> Event {
+  Event {
+    id: place.title.id,
+    name: place.title.name,
+    terrain: place.terrain,
+    depth: place.depth,
+    change,
+  }
+}
+
+// Setbacks come first, then new places, and then the rest.
+pub fn between(before: Atlas, after: Atlas) -> List<Event> {
+  var events = List<Event>()
+  for place in after.places {
+    if before.find(place.title.id) is none and after.parent_of(place) is some(parent) {
+      events.push(event(place, :formed(parent.mention())))
+    }
+  }
+
+  for place in before.places {
+    if fate_of(place, after) is some(change) { events.push(event(place, change)) }
+  }
+
+  events.sorted_by(it => not it.is_setback())
+}
+
+fn fate_of(place: Place, after: Atlas) -> Change? {
+  heir = after.places[place.heir(after.regions) else return :wiped_out]
+  if heir.title.id != place.title.id { return :merged(heir.mention(), heir.depth) }
+  if heir.depth != place.depth { :moved(heir.depth) } else { none }
+}
+
+pub fn Event.is_setback(self) -> Bool {
+  match @change {
+    :formed(_) => false
+    :merged(_, depth) | :moved(depth) => depth < @depth
+    :wiped_out => true
+  }
+}
+
+pub fn Event.report(self) -> Text {
+  match (@change, @terrain) {
+    (:formed(parent), :water) => "{@name} forms on {parent}."
+    (:formed(parent), :land) => "{@name} rises in {parent}."
+    (:merged(into, _), :water) if @is_setback() => "{@name} drains into {into}."
+    (:merged(into, _), _) => "{@name} becomes part of {into}."
+    (:moved(depth), _) if @is_setback() => "{@name} falls back to depth {depth}."
+    (:moved(depth), _) => "{@name} reaches depth {depth}."
+    (:wiped_out, :water) => "{@name} is filled in."
+    (:wiped_out, :land) => "{@name} is washed away."
+  }
+}
+
+// A place isn't named until it's really there.
+fn Event.prediction(self) -> Text {
+  if @change is not :formed(_) { return @report() }
+  Event { ..self, name: if @terrain == :water { "A new lake" } else { "A new island" } }.report()
+}
+
+// Sums up a turn that hasn't been taken yet, in a line.
+pub fn forecast(events: [Event]) -> Text {
+  if events.is_empty() { return "No ring closes, and nothing is lost." }
+  shown = min(events.size, 2)
+  told = events[..shown].map(it => it.prediction()).join(" ")
+  if shown == events.size { return told }
+  "{told} And {(events.size - shown).with_noun("more change", "more changes")}."
+}
+
+// Says what a place is as a map lover would, as in "an island in a lake on an island".
+pub fn pedigree(depth: Depth) -> Text {
+  match depth {
+    0 => "the open sea"
+    1 => "an island in the sea"
+    else => {
+      start = if depth % 2 == 1 { "an island in " } else { "" }
+      start + List.filled(depth / 2, "a lake on an island").join(" in ")
+    }
+  }
+}

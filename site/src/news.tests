@@ -1,0 +1,58 @@
+import ./sketches { patches }
+
+const five_deep = """
+  #########
+  #~~~~~~~#
+  #~#####~#
+  #~#~~~#~#
+  #~#~#~#~#
+  #~#~~~#~#
+  #~#####~#
+  #~~~~~~~#
+  #########
+  """
+
+// Each name is replaced by its id, which counts from 1 in the order that places were named.
+fn reports(before: Atlas, after: Atlas) -> List<Text> {
+  between(before, after).map(it => without_names(it.report(), before.places + after.places))
+}
+
+fn without_names(text: Str, places: [Place]) -> Text {
+  var plain = Text(text)
+  for place in places { plain = plain.replace(place.title.name, "#{place.title.id}") }
+  plain
+}
+
+test "closing a ring forms a lake, and deepens what's inside" {
+  before = Atlas(1).after(patches("##.## #...# #.#.# #...# #####"))
+  after = before.after(patches("..#"))
+  expect reports(before, after) == ["#3 forms on #1.", "#2 reaches depth 3."]
+  expect not between(before, after).any(it => it.is_setback())
+  expect without_names(forecast(between(before, after)), after.places)
+    == "A new lake forms on #1. #2 reaches depth 3."
+}
+
+test "one channel drains several levels into the sea" {
+  before = Atlas(1).after(patches(five_deep))
+  after = before.after(patches("~~~", 1, 5))
+  expect reports(before, after) == [
+    "#2 drains into the sea.",
+    "#3 falls back to depth 1.",
+    "#4 drains into the sea.",
+    "#5 falls back to depth 1.",
+  ]
+  expect between(before, after).all(it => it.is_setback())
+  expect forecast(between(before, after)).ends_with("depth 1. And 2 more changes.")
+}
+
+test "a merger at one depth is no setback, but being washed away is" {
+  before = Atlas(1).after(patches("##.#.#"))
+  after = before.after(patches("..#..~.#"))
+  expect reports(before, after)
+    == ["#3 is washed away.", "#4 rises in the sea.", "#2 becomes part of #1."]
+  expect between(before, after).map(it => it.is_setback()) == [true, false, false]
+}
+
+expect pedigree(2) == "a lake on an island"
+expect pedigree(3) == "an island in a lake on an island"
+expect pedigree(4) == "a lake on an island in a lake on an island"

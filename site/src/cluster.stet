@@ -1,4 +1,5 @@
 // A cluster is a few squares of land and water, which are laid on the map as one.
+import json { Json }
 import ./grid { Patch, Terrain }
 
 pub data Tile { column: Int, row: Int, terrain: Terrain }
@@ -33,7 +34,7 @@ fn Cluster.flipped(self) -> Cluster {
 pub type QuarterTurns = Int where 0 <= it < 4
 
 // The way that a cluster is held. It's flipped first, and then turned.
-pub data Pose { turns: QuarterTurns = 0, is_flipped: Bool = false }
+pub data Pose is Json { turns: QuarterTurns = 0, is_flipped: Bool = false }
 
 pub fn Pose.turned(self) -> Pose { Pose { ..self, turns: (@turns + 1) % 4 } }
 

@@ -1,0 +1,65 @@
+// The clusters, and the order in which a seed deals them. A saved voyage is only a seed and its
+// moves, so changing a shape or the opening here changes every voyage that's been saved.
+import random
+import ./cluster { Cluster, Pose }
+import ./grid { Patch }
+
+pub table Shape   | label: Str | sketch: Str {
+  sandbar         | "Sandbar"  | "#### ~~.."
+  spit            | "Spit"     | "####~"
+  causeway        | "Causeway" | "##### .~~~."
+  cove            | "Cove"     | "### #~~"
+  headland        | "Headland" | "### ~~# ..#"
+  stepping_stones | "Stones"   | "#~. .#~ ..#"
+  hook            | "Hook"     | "##. ~~# ..#"
+  crescent        | "Crescent" | ".###. #~~~#"
+  zigzag          | "Zigzag"   | "##~. .~##"
+  ridge           | "Ridge"    | "##~~ .###"
+  dunes           | "Dunes"    | "#... ~#.. .~##"
+  cape            | "Cape"     | "###. .~~#"
+  mesa            | "Mesa"     | "### ### .~."
+  pond            | "Pond"     | ".#. #~# .#."
+  creek           | "Creek"    | "#### .~.. .~.."
+  strait          | "Strait"   | "##~## ..~.."
+  fjord           | "Fjord"    | "#... #~~~ #..."
+  skerry          | "Skerry"   | "~~~ ~#~ ~~~"
+  channel         | "Channel"  | ".#.. ~~~~ ..#."
+  river           | "River"    | "~~#. #~~# .#~~"
+}
+
+// Each shape comes up once before any comes up again.
+pub fn deal(seed: Int, number: Size) -> Shape {
+  var rng = random.stream(seed, number / Shape.all.size)
+  rng.sample(Shape.all, Shape.all.size)[number % Shape.all.size]
+}
+
+// There's a ring to close at once, the start of another outside it, and a lake to show the idea.
+const opening_sketch = """
+  .....................
+  .................##..
+  ..#.............####.
+  ................#~~##
+  ........####.....###.
+  ......###............
+  .....##..............
+  ....##...####........
+  ....#...#...##.......
+  ....#..#......#......
+  .......#..##..#......
+  .......#..#...#......
+  .......##....##......
+  ........##..##.......
+  .....................
+  .....................
+  .....................
+  .##..................
+  .###.................
+  ..##.................
+  .....................
+  """
+
+// The land that's there before the first move. The seed chooses which way round it lies.
+pub fn opening(seed: Int) -> List<Patch> {
+  pose = Pose { turns: seed.floor_mod(4), is_flipped: seed.floor_mod(8) >= 4 }
+  Cluster(opening_sketch).posed(pose).patches_at(1, 1) else panic("the opening fits the map")
+}

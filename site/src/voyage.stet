@@ -1,0 +1,83 @@
+// One game: a map, a hand of clusters, and the moves so far.
+import json { Json }
+import ./atlas { Atlas }
+import ./cluster { Cluster, Pose }
+import ./deck { Shape }
+import ./grid { Patch }
+import ./news { Event }
+import ./wildlife
+
+// The score is recorded after this many moves, though the player may go on building.
+pub const length = 40
+pub const hand_size = 3
+
+pub type Slot = Int where 0 <= it < hand_size
+
+// The column and the row are those of the cluster's top left corner.
+pub data Move is Json { slot: Slot, pose: Pose, column: Int, row: Int }
+
+pub data LogEntry { key move_number: Size, events: List<Event> }
+
+pub type Voyage {
+  pub readonly seed: Int,
+  pub readonly atlas: Atlas,
+  pub readonly hand: List<Shape>,
+  pub readonly moves: List<Move> = [],
+  pub readonly log: List<LogEntry> = [],
+}
+  claim @hand.size == hand_size
+
+pub fn Voyage.new(seed: Int) -> Voyage {
+  hand = List.filled_by(hand_size, number => deck.deal(seed, number))
+  Voyage { seed, atlas: Atlas(seed).after(deck.opening(seed)), hand }
+}
+
+pub fn Voyage.moves_left(self) -> Size { max(0, length - @moves.size) }
+
+pub fn Voyage.score(self) -> Int { wildlife.score(@atlas) }
+
+pub fn Voyage.cluster(self, slot: Slot, pose: Pose) -> Cluster {
+  Cluster(@hand[slot].sketch).posed(pose)
+}
+
+// Returns none if the cluster doesn't fit on the map there.
+pub fn Voyage.patches(self, move: Move) -> List<Patch>? {
+  @cluster(move.slot, move.pose).patches_at(move.column, move.row)
+}
+
+// What a move would do.
+pub data Outcome { patches: List<Patch>, atlas: Atlas, events: List<Event> }
+
+pub fn Voyage.preview(self, move: Move) -> Outcome? {
+  patches = try @patches(move)
+  atlas = @atlas.after(patches)
+  events = news.between(@atlas, atlas)
+  Outcome { patches, atlas, events }
+}
+
+// Returns false if the cluster doesn't fit on the map there.
+pub fn Voyage.play(edit self, move: Move) -> Bool {
+  claim result == ((old self).patches(move) is not none)
+  claim if result { @moves == old @moves + [move] } else { identical(self, old self) }
+
+  // A move does just what its preview showed.
+  claim if (old self).preview(move) is some(shown) { @atlas == shown.atlas }
+
+  // The rest of the hand stays as it was.
+  claim every slot in 0..hand_size { slot == move.slot or @hand[slot] == (old @hand)[slot] }
+
+  outcome = @preview(move) else return false
+  @atlas = outcome.atlas
+  @hand[move.slot] = deck.deal(@seed, hand_size + @moves.size)
+  @moves.push(move)
+  if not outcome.events.is_empty() {
+    @log.push(LogEntry { move_number: @moves.size, events: outcome.events })
+  }
+
+  true
+}
+
+// What the last move did.
+pub fn Voyage.latest_events(self) -> [Event] {
+  if @log.last() is some(entry) and entry.move_number == @moves.size { entry.events } else { [] }
+}

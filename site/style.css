@@ -5,7 +5,10 @@
 :root {
   --sea: #1b6580;
   --paper: #fbf4e2;
+  --paper-shade: #efe5cb;
   --ink: #22343c;
+  --faded-ink: #5d6560;
+  --lookout-height: 3.25rem;
   --font-heading: "Iowan Old Style", "Palatino Linotype", Palatino, Georgia, serif;
   --radius: 10px;
 }
@@ -26,4 +29,5 @@ body { background: var(--sea); }
 .depth-10 { --ground: #141338; --beach: #f0fffa; }
 .depth-11 { --ground: #ffd23f; --beach: #ffffff; }
 
-.waters { width: min(100vw, 100dvh); margin: auto; }
+.tile-land { fill: #6aad4b; }
+.tile-water { fill: #4bb8e8; }

@@ -1,7 +1,45 @@
-import ./chart { Chart }
+import widgets/shortcuts { Command }
+import ./aim
+import ./board { Board }
+import ./hand { Hand }
+import ./status { Figures, Lookout }
+import ./voyage { Slot }
+
+type Action = choose(Slot) | turn | flip
+
+const commands: List<Command<Action>> = [
+  Command { id: :choose(0), label: "Hold the first cluster", keys: "1" },
+  Command { id: :choose(1), label: "Hold the second", keys: "2" },
+  Command { id: :choose(2), label: "Hold the third", keys: "3" },
+  Command { id: :turn, label: "Turn it", keys: "r" },
+  Command { id: :flip, label: "Flip it", keys: "f" },
+]
+
+fn perform(wanted: Action) {
+  match wanted {
+    :choose(slot) => {
+      aim.choose(slot)
+      Window.focus("board")
+    }
+    :turn => aim.turn()
+    :flip => aim.flip()
+  }
+}
 
 view Page() {
-  <main>
-    <section class="waters"><Chart/></section>
+  var listener = shortcuts.Listener()
+
+  <main class="light" on.keydown={if @listener.press(event, commands) is some(id) { perform(id) }}>
+    <header class="masthead">
+      <h1>"Islands " <em>"Within"</em> " Lakes"</h1>
+    </header>
+    <section class="helm panel" aria-label="Your turn">
+      <Figures/>
+      <Hand/>
+    </section>
+    <section class="waters">
+      <Board/>
+      <Lookout/>
+    </section>
   </main>
 }

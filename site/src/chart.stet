@@ -5,7 +5,7 @@ import ./shoreline { unit }
 
 const extent = F64(side) * unit
 
-pub view Chart() {
+pub view Chart(children: view()) {
   <svg class="chart" viewBox="0 0 {extent} {extent}" role="img" aria-label="The map">
     for region, place in game.current.atlas.places key place.title.id {
       if not place.is_sea() {
@@ -13,6 +13,7 @@ pub view Chart() {
       }
     }
     <path class="graticule" d={graticule}/>
+    children()
   </svg>
 }
 

@@ -14,6 +14,10 @@ pub fn square_at(column: Int, row: Int) -> Square? {
   if 0 <= column < side and 0 <= row < side { row * side + column } else { none }
 }
 
+pub fn nearest_square(column: Int, row: Int) -> Square {
+  row.clamp(0, side - 1) * side + column.clamp(0, side - 1)
+}
+
 // The outermost squares stand for the open sea, which goes on beyond the map.
 pub fn is_rim(square: Square) -> Bool {
   square < side or square >= square_count - side or square % side == 0 or square % side == side - 1

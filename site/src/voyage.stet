@@ -3,7 +3,7 @@ import json { Json }
 import ./atlas { Atlas }
 import ./cluster { Cluster, Pose }
 import ./deck { Shape }
-import ./grid { Patch }
+import ./grid { Patch, Square }
 import ./news { Event }
 import ./wildlife
 
@@ -81,3 +81,12 @@ pub fn Voyage.play(edit self, move: Move) -> Bool {
 pub fn Voyage.latest_events(self) -> [Event] {
   if @log.last() is some(entry) and entry.move_number == @moves.size { entry.events } else { [] }
 }
+
+// The move that puts a cluster's middle on this square, or as near to it as will fit.
+pub fn Voyage.move_toward(self, square: Square, slot: Slot, pose: Pose) -> Move {
+  held = @cluster(slot, pose)
+  column = fitted(grid.column_of(square), held.width)
+  Move { slot, pose, column, row: fitted(grid.row_of(square), held.height) }
+}
+
+fn fitted(middle: Int, span: Int) -> Int { (middle - span / 2).clamp(1, grid.side - 1 - span) }

@@ -31,3 +31,8 @@ test "any move at all is either played or refused" (seed: Int, moves: List<Move>
   expect game.moves.size == played
   expect game.atlas.place_at(at(22, 22)).title.name == "The Sea"
 }
+
+test "wherever a cluster is aimed, it fits" (seed: Int, square: Square, slot: Slot, pose: Pose) {
+  game = Voyage(seed)
+  expect game.patches(game.move_toward(square, slot, pose)) is not none
+}

@@ -1,0 +1,54 @@
+main {
+  --map-size: min(100dvh - var(--lookout-height) - 1rem, 100vw - 36rem);
+
+  display: grid;
+  grid-template:
+    "masthead waters records" auto
+    "helm     waters records" auto
+    "guide    waters records" minmax(0, 1fr)
+    / minmax(16rem, 19rem) var(--map-size) minmax(18rem, 22rem);
+  justify-content: center;
+  row-gap: 12px;
+  height: 100dvh;
+  padding: 1rem;
+  background: radial-gradient(circle, #22758f, var(--sea) 45%, #124a62);
+  color: var(--ink);
+}
+
+.masthead { grid-area: masthead; display: grid; gap: 8px; color: var(--paper); }
+h1 { margin: 0; font-size: 1.6rem; line-height: 1.1; text-align: center; color: inherit; }
+h1 em { color: #ffdf80; font-weight: 400; }
+
+.panel {
+  display: flex;
+  flex-direction: column;
+  gap: 10px;
+  min-height: 0;
+  padding: 12px;
+  border-radius: 14px;
+  background: var(--paper);
+  box-shadow: 0 6px 20px #04222e55;
+}
+
+.helm { grid-area: helm; }
+.waters { grid-area: waters; align-self: center; margin-top: -1rem; }
+.waters :global(.lookout) { margin-inline: 4.3%; }
+
+/* On a narrow screen, the map and the hand come first and the rest is below them. */
+@media (max-width: 62rem) {
+  main {
+    --lookout-height: 4.25rem;
+
+    grid-template: "masthead" "waters" "helm" "records" "guide" / minmax(0, max(24rem, 100svh - 22rem));
+    align-content: start;
+    row-gap: 8px;
+    height: auto;
+    min-height: 100dvh;
+    padding: 8px;
+  }
+
+  .masthead { display: flex; align-items: center; justify-content: space-between; }
+  h1 { font-size: 1.25rem; }
+  .waters { margin: -8px -8px 0; font-size: 0.8rem; }
+  .waters :global(.lookout) { margin-inline: 8px; }
+}

@@ -1,0 +1,117 @@
+// The map as something to play on, by mouse, finger or keys.
+import ./aim
+import ./chart { Chart }
+import ./grid { Square, column_of, row_of, side }
+import ./shoreline { unit }
+import ./voyage { Outcome }
+
+// A tap brings the cluster to the finger. A drag moves it from where it is, so that the finger
+// needn't hide it.
+type Gesture = idle | click | tap(finger: Int, at: Square) | drag(finger: Int, at: Square)
+
+var gesture = Gesture.idle
+
+// The next cluster doesn't appear until the mouse leaves the square where it placed the last. That
+// leaves the new shore in view, and stops a double click from placing two.
+var last_clicked: Square? = none
+
+pub view Board() {
+  <div
+    id="board"
+    tabindex="0"
+    role="application"
+    aria-label="The map. The arrow keys move your cluster, and Enter places it."
+    on.pointerdown={press(event)}
+    on.pointermove={if event.touch { slide(event) } else { hover(event) }}
+    on.pointerup={release(event)}
+    on.pointercancel={@gesture = :idle}
+    on.pointerleave={if aim.is_by_mouse { aim.withdraw() }}
+    on.contextmenu.prevent={if aim.is_by_mouse { aim.turn() }}
+    on.keydown={steer(event)}
+  >
+    <Chart>
+      if aim.outcome is some(outcome) { <Ghost outcome={outcome}/> }
+    </Chart>
+  </div>
+}
+
+view Ghost(outcome: Outcome) {
+  <g class="held" class.harmful={outcome.events.any(it => it.is_setback())}>
+    for i, patch in outcome.patches key i {
+      center = shoreline.center_of(patch.square)
+      <rect
+        class="tile tile-{patch.terrain.name}"
+        x={center.x - unit / 2.0}
+        y={center.y - unit / 2.0}
+        width={unit}
+        height={unit}
+        rx="8"
+      />
+    }
+  </g>
+}
+
+fn square_under(event: PointerEvent) -> Square? {
+  column = try (event.x / event.width * F64(side)).floor().to_int()
+  row = try (event.y / event.height * F64(side)).floor().to_int()
+  grid.square_at(column, row)
+}
+
+fn press(event: PointerEvent) {
+  square = square_under(event) else return
+  if event.touch {
+    aim.point_at(aim.target else square)
+    @gesture = :tap(event.id, square)
+  } else if event.button == 0 and not event.ctrl {
+    aim.point_at(square, by_mouse: true)
+    @gesture = if square == @last_clicked { :idle } else { :click }
+    @last_clicked = none
+  }
+}
+
+fn hover(event: PointerEvent) {
+  square = square_under(event) else return aim.withdraw()
+  if square == @last_clicked { return }
+  @last_clicked = none
+  aim.point_at(square, by_mouse: true)
+}
+
+fn slide(event: PointerEvent) {
+  to = square_under(event) else return
+  match @gesture {
+    :tap(finger, from) | :drag(finger, from) if finger == event.id and from != to => {
+      aim.nudge(column_of(to) - column_of(from), row_of(to) - row_of(from))
+      @gesture = :drag(finger, to)
+    }
+    else => {}
+  }
+}
+
+fn release(event: PointerEvent) {
+  match @gesture {
+    :click => {
+      aim.place()
+      @last_clicked = square_under(event)
+    }
+    :tap(_, square) => aim.point_at(square)
+    :drag(_, _) | :idle => {}
+  }
+
+  @gesture = :idle
+}
+
+fn steer(event: KeyEvent) {
+  if event.alt or event.ctrl or event.meta { return }
+  match event.key {
+    "ArrowLeft" => aim.nudge(-1, 0)
+    "ArrowRight" => aim.nudge(1, 0)
+    "ArrowUp" => aim.nudge(0, -1)
+    "ArrowDown" => aim.nudge(0, 1)
+    "Enter" | " " => aim.place()
+    "Escape" => aim.withdraw()
+    else => return
+  }
+
+  @gesture = :idle
+  event.prevent_default()
+}

@@ -1,0 +1,98 @@
+import test_tabs { BrowserTab, css }
+import ./playing { close_the_bay, figures, hold, lookout, open_game }
+
+with test_tabs
+
+fn pixels(tab: BrowserTab, squares: Int) -> F64 {
+  (F64(squares) + 0.5) * tab.bounding_box(css("#board")).width / 23.0
+}
+
+fn point(tab: BrowserTab, column: Int, row: Int) {
+  tab.point_at(css("#board"), pixels(tab, column), pixels(tab, row))
+}
+
+fn click(tab: BrowserTab) {
+  tab.pointer_down()
+  tab.pointer_up()
+}
+
+// Where the mesa's one square of water is drawn.
+fn held_water(tab: BrowserTab) -> List<Int> {
+  ["x", "y"].map(axis => (tab.attribute(css(".held .tile-water"), axis)?.to_int() else -40) / 40)
+}
+
+test "closing a ring is foretold, and then makes an island in a lake" {
+  tab = open_game()
+  expect figures(tab) == "8 2 40"
+  hold(tab, 1, 12, 15)
+  expect lookout(tab)
+    == "A new lake forms on Pebblestead Island. Cinderhaven Island reaches depth 3."
+  expect tab.texts(css("#gain")) == ["+9"]
+  tab.click("Place")
+  expect figures(tab) == "17 3 39"
+  expect lookout(tab) == "Cinderhaven Island is an island in a lake on an island."
+}
+
+test "a careless channel gets a warning, and then drains the lake" {
+  tab = open_game()
+  close_the_bay(tab)
+  hold(tab, 2, 11, 9)
+  expect lookout(tab).starts_with("Careful! ") and lookout(tab).contains("drains into the sea.")
+  expect tab.texts(css("#gain")) == ["−2"]
+  tab.press("enter")
+  tab.press("enter")
+  expect figures(tab) == "15 2 38"
+}
+
+test "turning and flipping move the held cluster's squares" {
+  tab = open_game()
+  hold(tab, 1, 11, 11)
+  expect held_water(tab) == [11, 12]
+  tab.press("r")
+  expect held_water(tab) == [10, 11]
+  tab.click("Flip")
+  expect held_water(tab) == [12, 11]
+  tab.click("Cluster 1: Mesa")
+  expect held_water(tab) == [11, 12]
+}
+
+test "a cluster stops at the rim, and comes back at the first key" {
+  tab = open_game()
+  hold(tab, 1, -5, 11)
+  expect held_water(tab) == [2, 12]
+  tab.press("right")
+  expect held_water(tab) == [3, 12]
+}
+
+test "a double click places one cluster" {
+  tab = open_game()
+  point(tab, 12, 15)
+  expect held_water(tab) == [12, 16]
+  click(tab)
+  click(tab)
+  expect figures(tab) == "17 3 39"
+}
+
+test "a press that's let go off the map places nothing, and a right click only turns" {
+  tab = open_game()
+  point(tab, 12, 15)
+  tab.pointer_down()
+  point(tab, -3, 15)
+  tab.pointer_up()
+  point(tab, 11, 11)
+  tab.right_click(css("#board"))
+  expect held_water(tab) == [10, 11]
+  expect figures(tab) == "8 2 40"
+}
+
+test "a finger taps and drags to aim, and only the button places" {
+  tab = open_game()
+  tab.tap(css("#board"))
+  expect held_water(tab) == [11, 12]
+  tab.finger_down(css("#board"), pixels(tab, 3), pixels(tab, 3))
+  tab.finger_move(css("#board"), pixels(tab, 4), pixels(tab, 7))
+  if each(true, false) { tab.finger_up() } else { tab.cancel_touch() }
+  expect held_water(tab) == [12, 16] and figures(tab) == "8 2 40"
+  tab.tap("Place")
+  expect figures(tab) == "17 3 39"
+}

@@ -1,0 +1,29 @@
+.figures {
+  display: grid;
+  grid-template-columns: repeat(3, 1fr);
+  gap: 6px;
+  margin: 0;
+  text-align: center;
+}
+
+.figures div { display: flex; flex-direction: column-reverse; }
+.figures dt { color: var(--faded-ink); font-size: 0.75rem; }
+.figures dd { margin: 0; font: 700 1.7rem/1.1 var(--font-heading); font-variant-numeric: lining-nums; }
+
+/* Its height is fixed, so that the map doesn't move under the pointer as the words change. */
+.lookout {
+  display: flex;
+  align-items: center;
+  gap: 10px;
+  height: var(--lookout-height);
+  padding: 0 14px;
+  border-radius: 14px;
+  background: #0c3d50;
+  color: var(--paper);
+  transition: background-color 150ms;
+}
+
+.lookout.harmful { background: #9c2a1e; }
+.lookout p { flex: 1; margin: 0; max-height: 100%; overflow-y: auto; line-height: 1.25; text-align: center; }
+.lookout b { font-size: 1.15rem; color: #ffdf80; }
+.lookout button { background: #ffdf80; color: var(--ink); font-weight: 700; }

@@ -1,0 +1,47 @@
+// The figures for the voyage, and a line about the move that's being made.
+import ./aim
+import ./game
+import ./news
+import ./voyage { Outcome }
+import ./wildlife
+
+pub view Figures() {
+  <dl class="figures">
+    <div><dt>"Wonder"</dt><dd id="score">{game.current.score().with_commas()}</dd></div>
+    <div><dt>"Depth"</dt><dd id="depth">{game.current.atlas.deepest().depth}</dd></div>
+    <div><dt>"Moves left"</dt><dd id="moves-left">{game.current.moves_left()}</dd></div>
+  </dl>
+}
+
+pub view Lookout() {
+  live is_warning = aim.outcome is some(outcome) and outcome.events.any(it => it.is_setback())
+
+  <div class="lookout" class.harmful={@is_warning}>
+    <p id="lookout" role="status">
+      if @is_warning { <strong>"Careful! "</strong> }
+      if aim.outcome is some(outcome) { {news.forecast(outcome.events)} } else { {remark()} }
+    </p>
+    if aim.outcome is some(outcome) {
+      <Gain outcome={outcome}/>
+      if not aim.is_by_mouse { <button on.click={aim.place()}>"Place"</button> }
+    }
+  </div>
+}
+
+view Gain(outcome: Outcome) {
+  gain = wildlife.score(outcome.atlas) - game.current.score()
+
+  <b id="gain">
+    if gain < 0 { "−{-gain}" } else { "+{gain}" }
+  </b>
+}
+
+fn remark() -> Text {
+  if game.current.moves.is_empty() {
+    return "Lay land across the gap in the middle island, and its bay becomes a lake."
+  }
+
+  deepest = game.current.atlas.deepest()
+  if deepest.is_sea() { return "There's nothing here but sea." }
+  "{deepest.title.name} is {news.pedigree(deepest.depth)}."
+}

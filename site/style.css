@@ -31,3 +31,27 @@ body { background: var(--sea); }
 
 .tile-land { fill: #6aad4b; }
 .tile-water { fill: #4bb8e8; }
+
+.portrait {
+  display: block;
+  flex: none;
+  height: auto;
+  aspect-ratio: 1;
+  border-radius: 50%;
+  background: var(--ground);
+}
+
+.panel > h2 {
+  display: flex;
+  align-items: baseline;
+  justify-content: space-between;
+  margin: 0;
+  font-size: 1.15rem;
+}
+
+.panel > h2 small { color: var(--faded-ink); font: 0.75rem var(--font-sans); }
+
+dialog { background: var(--paper); color: var(--ink); }
+dialog h2 { font-size: 1.6rem; }
+:is(.panel, dialog) button:not(.plain, .primary, .danger) { background: var(--paper-shade); }
+:is(.panel, dialog) button:not(.plain, .primary, .danger, :disabled):hover { background: #e4d6b0; }

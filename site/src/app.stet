@@ -1,6 +1,7 @@
 import widgets/shortcuts { Command }
 import ./aim
 import ./board { Board }
+import ./guide { FieldGuide }
 import ./hand { Hand }
 import ./status { Figures, Lookout }
 import ./voyage { Slot }
@@ -41,5 +42,6 @@ view Page() {
       <Board/>
       <Lookout/>
     </section>
+    <section class="guide panel"><FieldGuide/></section>
   </main>
 }

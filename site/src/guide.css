@@ -1,0 +1,31 @@
+.species {
+  display: grid;
+  grid-template-columns: repeat(auto-fill, minmax(4.2rem, 1fr));
+  gap: 6px;
+}
+
+.species button { position: relative; display: block; padding: 0; transition: scale 120ms; }
+.species button:hover { scale: 1.05; }
+.species :global(.portrait) { width: 100%; border-radius: var(--radius); }
+
+.species span {
+  position: absolute;
+  inset: auto auto 0 0;
+  min-width: 1.1rem;
+  border-top-right-radius: 7px;
+  background: var(--paper);
+  font-size: 0.7rem;
+  font-weight: 700;
+  text-align: center;
+}
+
+.unseen :global(.portrait) { background: var(--paper-shade); }
+.unseen :global(.animal) { filter: brightness(0); opacity: 0.2; }
+
+.entry { display: grid; justify-items: center; gap: 12px; text-align: center; }
+.entry :global(.portrait) { width: 11rem; }
+.entry > * { margin: 0; }
+
+@media (max-height: 45rem) and (min-width: 62rem) {
+  .species { grid-template-columns: repeat(4, 1fr); }
+}

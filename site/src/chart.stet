@@ -1,6 +1,7 @@
 // The map.
 import ./game
 import ./grid { side }
+import ./life { Life }
 import ./shoreline { unit }
 
 const extent = F64(side) * unit
@@ -13,6 +14,9 @@ pub view Chart(children: view()) {
       }
     }
     <path class="graticule" d={graticule}/>
+    for place in game.current.atlas.places key place.title.id {
+      <Life place={place} turn={game.current.atlas.turn}/>
+    }
     children()
   </svg>
 }

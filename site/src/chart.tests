@@ -1,0 +1,23 @@
+import test_tabs { BrowserTab, css }
+import ./playing { close_the_bay, drain_the_lake, open_game }
+
+with test_tabs
+
+test "the map opens with six islands and a lake" {
+  tab = open_game()
+  expect tab.count(css(".shore.depth-1")) == 6
+  expect tab.count(css(".shore.depth-2")) == 1
+}
+
+fn census(tab: BrowserTab) -> List<Int> {
+  ["puffin", "frog", "hedgehog"].map(name => tab.count(css(".chart .animal-{name}")))
+}
+
+test "the animals on the map are the ones that are scored" {
+  tab = open_game()
+  expect census(tab) == [6, 1, 0]
+  close_the_bay(tab)
+  expect census(tab) == [9, 2, 1]
+  drain_the_lake(tab)
+  expect census(tab) == [13, 1, 0]
+}

@@ -31,6 +31,7 @@ h1 em { color: #ffdf80; font-weight: 400; }
 }
 
 .helm { grid-area: helm; }
+.records { grid-area: records; display: grid; grid-template: minmax(0, 1fr) / minmax(0, 1fr); gap: 12px; }
 .guide { grid-area: guide; overflow-y: auto; }
 .waters { grid-area: waters; align-self: center; margin-top: -1rem; }
 .waters :global(.lookout) { margin-inline: 4.3%; }

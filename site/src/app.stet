@@ -1,6 +1,7 @@
 import widgets/shortcuts { Command }
 import ./aim
 import ./board { Board }
+import ./family { FamilyTree }
 import ./guide { FieldGuide }
 import ./hand { Hand }
 import ./status { Figures, Lookout }
@@ -42,6 +43,9 @@ view Page() {
       <Board/>
       <Lookout/>
     </section>
+    <div class="records">
+      <section class="panel"><FamilyTree/></section>
+    </div>
     <section class="guide panel"><FieldGuide/></section>
   </main>
 }

@@ -135,3 +135,14 @@ pub fn Atlas.parent_of(self, place: Place) -> read Place? { @places[try place.pa
 pub fn Atlas.deepest(self) -> read Place {
   @places.max_by(place => place.depth) else panic("there's always the sea")
 }
+
+pub fn Atlas.children_of(self, region: Size) -> List<Size> {
+  claim every child, place in @places { result.has(child) == (place.parent == region) }
+
+  var children = List<Size>()
+  for child, place in @places {
+    if place.parent == region { children.push(child) }
+  }
+
+  children
+}

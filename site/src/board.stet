@@ -21,6 +21,7 @@ pub view Board() {
     tabindex="0"
     role="application"
     aria-label="The map. The arrow keys move your cluster, and Enter places it."
+    on.pointerenter={reclaim_keys()}
     on.pointerdown={press(event)}
     on.pointermove={if event.touch { slide(event) } else { hover(event) }}
     on.pointerup={release(event)}
@@ -55,6 +56,11 @@ fn square_under(event: PointerEvent) -> Square? {
   column = try (event.x / event.width * F64(side)).floor().to_int()
   row = try (event.y / event.height * F64(side)).floor().to_int()
   grid.square_at(column, row)
+}
+
+// While the family tree has the focus, it takes every letter as a search, and so R wouldn't turn.
+fn reclaim_keys() {
+  if not Window.find("[role=tree]:focus", "id").is_empty() { Window.focus("board") }
 }
 
 fn press(event: PointerEvent) {

@@ -96,3 +96,11 @@ test "a finger taps and drags to aim, and only the button places" {
   tab.tap("Place")
   expect figures(tab) == "17 3 39"
 }
+
+test "the keys work again as soon as the mouse comes back from the family tree" {
+  tab = open_game()
+  tab.click(css("[role=treeitem]", text: "Isle of Amberford 1"))
+  point(tab, 11, 11)
+  tab.press("r")
+  expect held_water(tab) == [10, 11]
+}

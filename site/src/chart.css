@@ -15,3 +15,8 @@
 .beach { stroke: var(--beach); stroke-width: 4.5; }
 
 .graticule { fill: none; stroke: #ffffff14; }
+
+.picked { fill: #ffffff38; fill-rule: evenodd; stroke: white; stroke-width: 6; }
+
+.signpost { fill: var(--paper); filter: drop-shadow(0 3px 4px #04222e88); }
+.signpost text { fill: var(--ink); font: 700 21px var(--font-heading); text-anchor: middle; }

@@ -1,7 +1,9 @@
 // The map.
+import ./family
 import ./game
 import ./grid { side }
 import ./life { Life }
+import ./place { Place }
 import ./shoreline { unit }
 
 const extent = F64(side) * unit
@@ -16,6 +18,10 @@ pub view Chart(children: view()) {
     <path class="graticule" d={graticule}/>
     for place in game.current.atlas.places key place.title.id {
       <Life place={place} turn={game.current.atlas.turn}/>
+    }
+    if family.picked is some(place) and not place.is_sea() {
+      <path class="picked" d={shoreline.footprint(game.current.atlas, place.title.id)}/>
+      <Signpost place={place}/>
     }
     children()
   </svg>
@@ -38,3 +44,16 @@ const graticule = List
     "M{unit},{at}H{extent - unit}M{at},{unit}V{extent - unit}"
   })
   .join("")
+
+// This stands on the place's northernmost square.
+view Signpost(place: Place) {
+  foot = shoreline.center_of(place.squares[0])
+  half_width = F64(place.title.name.size) * 6.0 + 14.0
+  middle = foot.x.clamp(half_width, extent - half_width)
+
+  <g class="signpost">
+    <path d="M{foot.x},{foot.y - 6.0}l-8-14h16z"/>
+    <rect x={middle - half_width} y={foot.y - 54.0} width={half_width * 2.0} height="36" rx="10"/>
+    <text x={middle} y={foot.y - 29.0}>{place.title.name}</text>
+  </g>
+}

@@ -92,3 +92,9 @@ pub fn pedigree(depth: Depth) -> Text {
     }
   }
 }
+
+pub fn tally(atlas: Atlas) -> Text {
+  islands = atlas.places.count(place => place.terrain == :land)
+  lakes = atlas.places.count(place => place.terrain == :water and not place.is_sea())
+  "{islands.with_noun("island", "islands")} and {lakes.with_noun("lake", "lakes")}"
+}

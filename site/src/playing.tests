@@ -6,7 +6,7 @@ pub fn open_game() -> BrowserTab { open_tab("/") }
 
 // Holds a cluster over a square, by the keys. The first arrow brings it to the middle of the map.
 pub fn hold(tab: BrowserTab, cluster: Int, column: Int, row: Int) {
-  tab.press("{cluster}")
+  tab.press_in(css("#board"), "{cluster}")
   tab.press("escape")
   tab.press("up")
   for _ in 0..(column - 11).abs() {

@@ -91,3 +91,12 @@ pub fn path(outline: [Point]) -> Text {
 }
 
 pub fn coordinates(point: Point) -> Text { "{point.x.to_fixed(1)},{point.y.to_fixed(1)}" }
+
+// A path round just the place with this id, which has a hole for each of its children. The sea has
+// no outer shore, and so no such path.
+pub fn footprint(atlas: Atlas, id: Size) -> Text? {
+  region = try atlas.places.find_where(place => place.title.id == id and not place.is_sea())
+  var shores = atlas.children_of(region)
+  shores.push(region)
+  shores.map(shore => path(smoothed(outline_of(atlas, shore)))).join("")
+}

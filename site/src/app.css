@@ -31,10 +31,17 @@ h1 em { color: #ffdf80; font-weight: 400; }
 }
 
 .helm { grid-area: helm; }
-.records { grid-area: records; display: grid; grid-template: minmax(0, 1fr) / minmax(0, 1fr); gap: 12px; }
+.logbook { height: max(26dvh, 8rem); }
 .guide { grid-area: guide; overflow-y: auto; }
 .waters { grid-area: waters; align-self: center; margin-top: -1rem; }
 .waters :global(.lookout) { margin-inline: 4.3%; }
+
+.records {
+  grid-area: records;
+  display: grid;
+  grid-template: minmax(0, 1fr) auto / minmax(0, 1fr);
+  gap: 12px;
+}
 
 /* On a narrow screen, the map and the hand come first and the rest is below them. */
 @media (max-width: 62rem) {

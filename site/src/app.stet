@@ -4,6 +4,7 @@ import ./board { Board }
 import ./family { FamilyTree }
 import ./guide { FieldGuide }
 import ./hand { Hand }
+import ./logbook { Logbook }
 import ./status { Figures, Lookout }
 import ./voyage { Slot }
 
@@ -45,6 +46,7 @@ view Page() {
     </section>
     <div class="records">
       <section class="panel"><FamilyTree/></section>
+      <section class="logbook panel"><Logbook/></section>
     </div>
     <section class="guide panel"><FieldGuide/></section>
   </main>

@@ -2,13 +2,14 @@ import widgets/shortcuts { Command }
 import ./aim
 import ./board { Board }
 import ./family { FamilyTree }
+import ./game
 import ./guide { FieldGuide }
 import ./hand { Hand }
 import ./logbook { Logbook }
 import ./status { Figures, Lookout }
 import ./voyage { Slot }
 
-type Action = choose(Slot) | turn | flip
+type Action = choose(Slot) | turn | flip | undo | redo
 
 const commands: List<Command<Action>> = [
   Command { id: :choose(0), label: "Hold the first cluster", keys: "1" },
@@ -16,6 +17,8 @@ const commands: List<Command<Action>> = [
   Command { id: :choose(2), label: "Hold the third", keys: "3" },
   Command { id: :turn, label: "Turn it", keys: "r" },
   Command { id: :flip, label: "Flip it", keys: "f" },
+  Command { id: :undo, label: "Undo", keys: "mod+z" },
+  Command { id: :redo, label: "Redo", keys: "mod+shift+z" },
 ]
 
 fn perform(wanted: Action) {
@@ -26,6 +29,8 @@ fn perform(wanted: Action) {
     }
     :turn => aim.turn()
     :flip => aim.flip()
+    :undo => game.undo_move()
+    :redo => game.redo_move()
   }
 }
 

@@ -1,11 +1,72 @@
-// The voyage that's being played.
+// The voyage that's being played, and what the browser remembers.
+import json { Json }
+import storage
+import extra/undo
 import ./nesting { Depth }
 import ./voyage { Move, Voyage }
 
-pub var current = Voyage(0)
-pub var deepest_seen: Depth = 2
+const max_undos = 60
+
+// The map itself is never saved. It's rebuilt by the rules, so no saved text can break them.
+data Saved is Json { seed: Int, moves: List<Move> = [] }
+
+// Every opening has a lake, so its animals and those above it are known from the start.
+data Records is Json { deepest: Depth = 2 }
+
+var first_seed = todays_seed()
+live saved = storage.slot("voyage", Saved { seed: @first_seed }, on.outside_change: restore())
+live records = storage.slot("records", Records {})
+
+data Session { voyage: Voyage, history: undo.History<Voyage> }
+
+var session = replay(@saved.value)
+
+pub live current = @session.voyage
+pub live can_undo = @session.history.can_undo()
+pub live can_redo = @session.history.can_redo()
+pub live deepest_seen = @records.value.deepest
+
+// Everyone gets the same deal on the same date.
+pub fn todays_seed() -> Int {
+  (Clock.now() + 1m * Window.utc_offset_minutes()).ms().floor_div(24h.ms())
+}
+
+fn Session.play(edit self, move: Move) -> Bool {
+  before = copy @voyage
+  if not @voyage.play(move) { return false }
+  @history.record(before)
+  true
+}
+
+fn Session.step_back(edit self) -> Bool { @history.undo(edit @voyage) }
+fn Session.step_forward(edit self) -> Bool { @history.redo(edit @voyage) }
+
+fn replay(from: Saved) -> Session {
+  var replayed = Session { voyage: Voyage(from.seed), history: undo.History<Voyage>.new(max_undos) }
+  for move in from.moves {
+    if not replayed.play(move) { break }
+  }
+
+  replayed
+}
+
+fn restore() { @session = replay(@saved.value) }
+
+fn save() {
+  @saved.set(Saved { seed: @current.seed, moves: @current.moves })
+}
 
 pub fn play(move: Move) {
-  if not @current.play(move) { return }
-  @deepest_seen = max(@deepest_seen, @current.atlas.deepest().depth)
+  if not @session.play(move) { return }
+  save()
+  depth = @current.atlas.deepest().depth
+  if depth > @deepest_seen { @records.change(it => it.deepest = max(it.deepest, depth)) }
+}
+
+pub fn undo_move() {
+  if @session.step_back() { save() }
+}
+
+pub fn redo_move() {
+  if @session.step_forward() { save() }
 }

@@ -21,6 +21,12 @@ pub view Hand() {
   <div class="tools">
     <button on.click={aim.turn()}><Icon name={icons.rotate_cw}/>"Turn"</button>
     <button on.click={aim.flip()}><Icon name={icons.flip_horizontal_2}/>"Flip"</button>
+    <button disabled={not game.can_undo} on.click={game.undo_move()}>
+      <Icon name={icons.undo_2}/>"Undo"
+    </button>
+    <button disabled={not game.can_redo} on.click={game.redo_move()}>
+      <Icon name={icons.redo_2}/>"Redo"
+    </button>
   </div>
 }
 

@@ -1,8 +1,14 @@
 // Helpers for the page tests. They play the deal for seed 0, whose first hand is a mesa, a strait
 // and a cove.
+import json
 import test_tabs { BrowserTab, css, open_tab }
+import ./voyage { Move }
 
-pub fn open_game() -> BrowserTab { open_tab("/") }
+pub fn open_game(moves: [Move] = []) -> BrowserTab {
+  tab = open_tab("/")
+  tab.store(:local, "voyage", "\{\"seed\":0,\"moves\":{json.encode(moves)}}")
+  tab
+}
 
 // Holds a cluster over a square, by the keys. The first arrow brings it to the middle of the map.
 pub fn hold(tab: BrowserTab, cluster: Int, column: Int, row: Int) {

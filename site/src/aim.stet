@@ -38,3 +38,9 @@ pub fn place() {
   @poses[@slot] = Pose {}
   withdraw()
 }
+
+pub fn reset() {
+  @slot = 0
+  @poses.fill(Pose {})
+  withdraw()
+}

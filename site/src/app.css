@@ -18,6 +18,9 @@ main {
 .masthead { grid-area: masthead; display: grid; gap: 8px; color: var(--paper); }
 h1 { margin: 0; font-size: 1.6rem; line-height: 1.1; text-align: center; color: inherit; }
 h1 em { color: #ffdf80; font-weight: 400; }
+nav { display: flex; gap: 6px; }
+nav button { flex: auto; padding-inline: 9px; background: #ffffff1c; color: inherit; font-size: 0.8rem; }
+nav button:hover { background: #ffffff33; }
 
 .panel {
   display: flex;
@@ -58,6 +61,8 @@ h1 em { color: #ffdf80; font-weight: 400; }
 
   .masthead { display: flex; align-items: center; justify-content: space-between; }
   h1 { font-size: 1.25rem; }
+  nav span { display: none; }
+  nav button { min-width: 2.5rem; }
   .waters { margin: -8px -8px 0; font-size: 0.8rem; }
   .waters :global(.lookout) { margin-inline: 8px; }
 }

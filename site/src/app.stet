@@ -1,10 +1,13 @@
+import icons { Icon }
 import widgets/shortcuts { Command }
 import ./aim
 import ./board { Board }
+import ./ending { Ending }
 import ./family { FamilyTree }
 import ./game
 import ./guide { FieldGuide }
 import ./hand { Hand }
+import ./harbor { Harbor }
 import ./logbook { Logbook }
 import ./status { Figures, Lookout }
 import ./voyage { Slot }
@@ -36,10 +39,16 @@ fn perform(wanted: Action) {
 
 view Page() {
   var listener = shortcuts.Listener()
+  var is_in_harbor = false
 
   <main class="light" on.keydown={if @listener.press(event, commands) is some(id) { perform(id) }}>
     <header class="masthead">
       <h1>"Islands " <em>"Within"</em> " Lakes"</h1>
+      <nav>
+        <button aria-label="New voyage" on.click={@is_in_harbor = true}>
+          <Icon name={icons.sailboat}/><span>"New voyage"</span>
+        </button>
+      </nav>
     </header>
     <section class="helm panel" aria-label="Your turn">
       <Figures/>
@@ -54,5 +63,10 @@ view Page() {
       <section class="logbook panel"><Logbook/></section>
     </div>
     <section class="guide panel"><FieldGuide/></section>
+    if @is_in_harbor {
+      <Harbor on.close={@is_in_harbor = false}/>
+    } else if game.shows_ending {
+      <Ending on.close={game.dismiss_ending()} on.restart={@is_in_harbor = true}/>
+    }
   </main>
 }

@@ -11,7 +11,7 @@ const max_undos = 60
 data Saved is Json { seed: Int, moves: List<Move> = [] }
 
 // Every opening has a lake, so its animals and those above it are known from the start.
-data Records is Json { deepest: Depth = 2 }
+data Records is Json { deepest: Depth = 2, best_score: Int = 0 }
 
 var first_seed = todays_seed()
 live saved = storage.slot("voyage", Saved { seed: @first_seed }, on.outside_change: restore())
@@ -20,11 +20,14 @@ live records = storage.slot("records", Records {})
 data Session { voyage: Voyage, history: undo.History<Voyage> }
 
 var session = replay(@saved.value)
+var is_ending_unread = true
 
 pub live current = @session.voyage
 pub live can_undo = @session.history.can_undo()
 pub live can_redo = @session.history.can_redo()
 pub live deepest_seen = @records.value.deepest
+pub live best_score = @records.value.best_score
+pub live shows_ending = @is_ending_unread and @current.is_at_finish()
 
 // Everyone gets the same deal on the same date.
 pub fn todays_seed() -> Int {
@@ -59,8 +62,17 @@ fn save() {
 pub fn play(move: Move) {
   if not @session.play(move) { return }
   save()
+  update_records()
+  @is_ending_unread = true
+}
+
+fn update_records() {
   depth = @current.atlas.deepest().depth
-  if depth > @deepest_seen { @records.change(it => it.deepest = max(it.deepest, depth)) }
+  score = if @current.is_at_finish() { @current.score() } else { 0 }
+  @records.change(it => {
+    it.deepest = max(it.deepest, depth)
+    it.best_score = max(it.best_score, score)
+  })
 }
 
 pub fn undo_move() {
@@ -70,3 +82,10 @@ pub fn undo_move() {
 pub fn redo_move() {
   if @session.step_forward() { save() }
 }
+
+pub fn start(seed: Int) {
+  @session = replay(Saved { seed })
+  save()
+}
+
+pub fn dismiss_ending() { @is_ending_unread = false }

@@ -7,9 +7,13 @@ import ./wildlife
 
 pub view Figures() {
   <dl class="figures">
-    <div><dt>"Wonder"</dt><dd id="score">{game.current.score().with_commas()}</dd></div>
-    <div><dt>"Depth"</dt><dd id="depth">{game.current.atlas.deepest().depth}</dd></div>
-    <div><dt>"Moves left"</dt><dd id="moves-left">{game.current.moves_left()}</dd></div>
+    <div><dt>"Wonder"</dt><dd>{game.current.score().with_commas()}</dd></div>
+    <div><dt>"Depth"</dt><dd>{game.current.atlas.deepest().depth}</dd></div>
+    if game.current.moves_left() > 0 {
+      <div><dt>"Moves left"</dt><dd>{game.current.moves_left()}</dd></div>
+    } else {
+      <div><dt>"Free play"</dt><dd>"∞"</dd></div>
+    }
   </dl>
 }
 

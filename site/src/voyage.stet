@@ -34,6 +34,8 @@ pub fn Voyage.new(seed: Int) -> Voyage {
 
 pub fn Voyage.moves_left(self) -> Size { max(0, length - @moves.size) }
 
+pub fn Voyage.is_at_finish(self) -> Bool { @moves.size == length }
+
 pub fn Voyage.score(self) -> Int { wildlife.score(@atlas) }
 
 pub fn Voyage.cluster(self, slot: Slot, pose: Pose) -> Cluster {

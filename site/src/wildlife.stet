@@ -51,3 +51,13 @@ pub fn points_of(place: Place, turn: Size) -> Int {
 }
 
 pub fn score(atlas: Atlas) -> Int { atlas.places.sum(place => points_of(place, atlas.turn)) }
+
+pub data Population { key species: Species, count: Int }
+
+// The animals that count toward the score, from the commonest to the rarest.
+pub fn census(atlas: Atlas) -> List<Population> {
+  Species.all[1..atlas.deepest().depth + 1].map(species => {
+    homes = atlas.places.filter(place => place.depth == species.depth())
+    Population { species, count: homes.sum(place => herd_size(place, atlas.turn)) }
+  })
+}

@@ -55,3 +55,7 @@ dialog { background: var(--paper); color: var(--ink); }
 dialog h2 { font-size: 1.6rem; }
 :is(.panel, dialog) button:not(.plain, .primary, .danger) { background: var(--paper-shade); }
 :is(.panel, dialog) button:not(.plain, .primary, .danger, :disabled):hover { background: #e4d6b0; }
+
+@media (prefers-reduced-motion: reduce) {
+  * { animation: none !important; transition: none !important; }
+}

@@ -2,6 +2,7 @@
 import ./cluster { Pose }
 import ./game
 import ./grid { Square }
+import ./splash
 import ./voyage { Outcome, Slot }
 
 pub var slot: Slot = 0
@@ -34,7 +35,9 @@ pub fn nudge(across: Int, down: Int) {
 }
 
 pub fn place() {
-  game.play(@move else return)
+  (some(chosen), some(landing)) = (@move, @outcome) else return
+  splash.start(landing.patches.map(patch => patch.square))
+  game.play(chosen)
   @poses[@slot] = Pose {}
   withdraw()
 }

@@ -1,6 +1,7 @@
 // The map as something to play on, by mouse, finger or keys.
 import ./aim
 import ./chart { Chart }
+import ./game
 import ./grid { Square, column_of, row_of, side }
 import ./shoreline { unit }
 import ./voyage { Outcome }
@@ -36,8 +37,16 @@ pub view Board() {
   </div>
 }
 
+// The held cluster, over the places that it would make and those that it would set back.
 view Ghost(outcome: Outcome) {
-  <g class="held" class.harmful={outcome.events.any(it => it.is_setback())}>
+  for item in outcome.events {
+    if item.is_birth() {
+      <path class="promised" d={shoreline.footprint(outcome.atlas, item.id)}/>
+    } else if item.is_setback() {
+      <path class="threatened" d={shoreline.footprint(game.current.atlas, item.id)}/>
+    }
+  }
+  <g class="held" class.harmful={outcome.is_harmful()}>
     for i, patch in outcome.patches key i {
       center = shoreline.center_of(patch.square)
       <rect

@@ -28,6 +28,7 @@ test "closing a ring is foretold, and then makes an island in a lake" {
   expect lookout(tab)
     == "A new lake forms on Pebblestead Island. Cinderhaven Island reaches depth 3."
   expect tab.texts(css("#gain")) == ["+9"]
+  expect tab.count(css(".promised")) == 1 and tab.count(css(".threatened")) == 0
   tab.click("Place")
   expect figures(tab) == "17 3 39"
   expect lookout(tab) == "Cinderhaven Island is an island in a lake on an island."
@@ -39,6 +40,7 @@ test "a careless channel gets a warning, and then drains the lake" {
   hold(tab, 2, 11, 9)
   expect lookout(tab).starts_with("Careful! ") and lookout(tab).contains("drains into the sea.")
   expect tab.texts(css("#gain")) == ["−2"]
+  expect tab.count(css(".promised")) == 0 and tab.count(css(".threatened")) == 2
   tab.press("enter")
   tab.press("enter")
   expect figures(tab) == "15 2 38"

@@ -9,12 +9,16 @@
   stroke-linejoin: round;
 }
 
-.shore .ground { fill: var(--ground); }
+.shore .ground { fill: var(--ground); transition: fill 700ms; animation: flood 500ms; }
 .shallows { stroke: #ffffff17; stroke-width: 30; }
 .surf { stroke: #ffffff30; stroke-width: 13; }
 .beach { stroke: var(--beach); stroke-width: 4.5; }
 
-.graticule { fill: none; stroke: #ffffff14; }
+@keyframes flood {
+  from { fill: white; }
+}
+
+.graticule { fill: none; stroke: #ffffff1f; }
 
 .picked { fill: #ffffff38; fill-rule: evenodd; stroke: white; stroke-width: 6; }
 

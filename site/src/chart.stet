@@ -5,6 +5,7 @@ import ./grid { side }
 import ./life { Life }
 import ./place { Place }
 import ./shoreline { unit }
+import ./splash
 
 const extent = F64(side) * unit
 
@@ -23,12 +24,29 @@ pub view Chart(children: view()) {
       <path class="picked" d={shoreline.footprint(game.current.atlas, place.title.id)}/>
       <Signpost place={place}/>
     }
+    if splash.start.running {
+      for place in game.current.atlas.places key place.title.id {
+        if game.current.latest_events().any(it => it.id == place.title.id and it.is_birth()) {
+          <Signpost place={place}/>
+        }
+      }
+    }
     children()
   </svg>
 }
 
 view Shore(outline: [shoreline.Point], depth: Int) {
-  live path = shoreline.path(shoreline.smoothed(outline))
+  // Only the shores that the cluster touched are redrawn at each frame.
+  live is_touched = splash.squares.any(
+    square => outline.any(point => point.distance_to(shoreline.center_of(square)) < unit)
+  )
+  live path = shoreline.path(
+    if @is_touched {
+      shoreline.settling(outline, splash.squares, splash.roughness)
+    } else {
+      shoreline.smoothed(outline)
+    }
+  )
 
   <g class="shore depth-{depth}">
     <path class="shallows" d={@path}/>

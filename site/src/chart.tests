@@ -1,4 +1,4 @@
-import test_tabs { BrowserTab, css }
+import test_tabs { BrowserTab, css, wait }
 import ./playing { close_the_bay, drain_the_lake, open_game }
 
 with test_tabs
@@ -20,4 +20,17 @@ test "the animals on the map are the ones that are scored" {
   expect census(tab) == [9, 2, 1]
   drain_the_lake(tab)
   expect census(tab) == [13, 1, 0]
+}
+
+test "a new lake shows its name for a moment, while its shore settles" {
+  tab = open_game()
+  close_the_bay(tab)
+  newest = css(".shore.depth-1 + .shore.depth-2:has(+ .depth-3) .beach")
+  rough = tab.attribute(newest, "d")
+  expect tab.texts(css(".signpost")) == ["Loch Willowness"]
+  wait(3s)
+  settled = tab.attribute(newest, "d")
+  expect settled != rough and tab.count(css(".signpost")) == 0
+  tab.reload()
+  expect tab.attribute(newest, "d") == settled
 }

@@ -45,6 +45,8 @@ fn fate_of(place: Place, after: Atlas) -> Change? {
   if heir.depth != place.depth { :moved(heir.depth) } else { none }
 }
 
+pub fn Event.is_birth(self) -> Bool { @change is :formed(_) }
+
 pub fn Event.is_setback(self) -> Bool {
   match @change {
     :formed(_) => false
@@ -68,7 +70,7 @@ pub fn Event.report(self) -> Text {
 
 // A place isn't named until it's really there.
 fn Event.prediction(self) -> Text {
-  if @change is not :formed(_) { return @report() }
+  if not @is_birth() { return @report() }
   Event { ..self, name: if @terrain == :water { "A new lake" } else { "A new island" } }.report()
 }
 

@@ -100,3 +100,16 @@ pub fn footprint(atlas: Atlas, id: Size) -> Text? {
   shores.push(region)
   shores.map(shore => path(smoothed(outline_of(atlas, shore)))).join("")
 }
+
+// The outline partway through smoothing itself round an addition. When `roughness` is 1, it follows
+// the edges of the added squares, and when that's 0 it's smooth all over.
+pub fn settling(outline: [Point], added: [Square], roughness: F64) -> List<Point> {
+  centers = added.map(center_of)
+  var points = smoothed(outline)
+  for i, corner in outline {
+    distance = centers.map(center => center.distance_to(corner)).min() else continue
+    points[i] = points[i].toward(corner, roughness * (1.75 - distance / unit).clamp(0.0, 1.0))
+  }
+
+  points
+}

@@ -47,3 +47,11 @@ test "land that touches at a corner is drawn joined" {
   corner = center_of(at(1, 1)).toward(center_of(at(2, 2)), 0.5)
   expect region_shown(shores(atlas), corner) == 1
 }
+
+test "a shore starts out square where it was added to, and ends up smooth" {
+  outline = outline_of(Atlas(1).after(patches("######")), 1)
+  rough = settling(outline, [at(1, 1)], 1.0)
+  expect rough[0].distance_to(Point { x: unit, y: unit }) < 0.001
+  expect rough[12] == smoothed(outline)[12]
+  expect settling(outline, [at(1, 1)], 0.0) == smoothed(outline)
+}

@@ -18,7 +18,7 @@ pub view Figures() {
 }
 
 pub view Lookout() {
-  live is_warning = aim.outcome is some(outcome) and outcome.events.any(it => it.is_setback())
+  live is_warning = aim.outcome is some(outcome) and outcome.is_harmful()
 
   <div class="lookout" class.harmful={@is_warning}>
     <p id="lookout" role="status">

@@ -50,6 +50,8 @@ pub fn Voyage.patches(self, move: Move) -> List<Patch>? {
 // What a move would do.
 pub data Outcome { patches: List<Patch>, atlas: Atlas, events: List<Event> }
 
+pub fn Outcome.is_harmful(self) -> Bool { @events.any(it => it.is_setback()) }
+
 pub fn Voyage.preview(self, move: Move) -> Outcome? {
   patches = try @patches(move)
   atlas = @atlas.after(patches)

@@ -46,23 +46,37 @@ nav button:hover { background: #ffffff33; }
   gap: 12px;
 }
 
-/* On a narrow screen, the map and the hand come first and the rest is below them. */
-@media (max-width: 62rem) {
+/* Without room for three columns, the map stays put while the panels scroll beside it. */
+@media (max-width: 72rem) {
   main {
-    --lookout-height: 4.25rem;
+    --map-size: min(100svh - var(--lookout-height) - 8px, 100vw - 22rem);
 
-    grid-template: "masthead" "waters" "helm" "records" "guide" / minmax(0, max(24rem, 100svh - 22rem));
+    grid-template:
+      "waters masthead" "waters helm" "waters records" "waters guide"
+      / var(--map-size) minmax(0, 24rem);
     align-content: start;
-    row-gap: 8px;
+    gap: 8px;
     height: auto;
     min-height: 100dvh;
     padding: 8px;
   }
 
   .masthead { display: flex; align-items: center; justify-content: space-between; }
-  h1 { font-size: 1.25rem; }
+  h1 { font-size: 1.35rem; }
   nav span { display: none; }
   nav button { min-width: 2.5rem; }
-  .waters { margin: -8px -8px 0; font-size: 0.8rem; }
+  .waters { position: sticky; top: 0; align-self: start; margin-top: -8px; font-size: 0.8rem; }
+}
+
+/* On an upright screen, the map and the hand come first and the rest is below them. */
+@media (max-width: 72rem) and (max-aspect-ratio: 11/10) {
+  main {
+    grid-template:
+      "masthead" "waters" "helm" "records" "guide"
+      / minmax(0, max(22rem, 100svh - 22rem));
+  }
+
+  .waters { position: static; margin: -12px -8px 0; }
   .waters :global(.lookout) { margin-inline: 8px; }
+  .helm { padding: 8px; }
 }

@@ -8,6 +8,7 @@ import ./game
 import ./guide { FieldGuide }
 import ./hand { Hand }
 import ./harbor { Harbor }
+import ./help { Help }
 import ./logbook { Logbook }
 import ./status { Figures, Lookout }
 import ./voyage { Slot }
@@ -40,11 +41,15 @@ fn perform(wanted: Action) {
 view Page() {
   var listener = shortcuts.Listener()
   var is_in_harbor = false
+  var shows_help = false
 
   <main class="light" on.keydown={if @listener.press(event, commands) is some(id) { perform(id) }}>
     <header class="masthead">
       <h1>"Islands " <em>"Within"</em> " Lakes"</h1>
       <nav>
+        <button aria-label="How to play" on.click={@shows_help = true}>
+          <Icon name={icons.compass}/><span>"How to play"</span>
+        </button>
         <button aria-label="New voyage" on.click={@is_in_harbor = true}>
           <Icon name={icons.sailboat}/><span>"New voyage"</span>
         </button>
@@ -63,7 +68,9 @@ view Page() {
       <section class="logbook panel"><Logbook/></section>
     </div>
     <section class="guide panel"><FieldGuide/></section>
-    if @is_in_harbor {
+    if @shows_help {
+      <Help on.close={@shows_help = false}><shortcuts.Sheet commands={commands}/></Help>
+    } else if @is_in_harbor {
       <Harbor on.close={@is_in_harbor = false}/>
     } else if game.shows_ending {
       <Ending on.close={game.dismiss_ending()} on.restart={@is_in_harbor = true}/>

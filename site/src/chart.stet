@@ -1,4 +1,5 @@
 // The map.
+import ./atlas { Atlas }
 import ./family
 import ./game
 import ./grid { side }
@@ -11,11 +12,7 @@ const extent = F64(side) * unit
 
 pub view Chart(children: view()) {
   <svg class="chart" viewBox="0 0 {extent} {extent}" role="img" aria-label="The map">
-    for region, place in game.current.atlas.places key place.title.id {
-      if not place.is_sea() {
-        <Shore outline={shoreline.outline_of(game.current.atlas, region)} depth={place.depth}/>
-      }
-    }
+    <Shores atlas={game.current.atlas}/>
     <path class="graticule" d={graticule}/>
     for place in game.current.atlas.places key place.title.id {
       <Life place={place} turn={game.current.atlas.turn}/>
@@ -33,6 +30,16 @@ pub view Chart(children: view()) {
     }
     children()
   </svg>
+}
+
+// A parent comes before its children in the atlas, so each is painted over the one that surrounds
+// it.
+pub view Shores(atlas: Atlas) {
+  for region, place in atlas.places key place.title.id {
+    if not place.is_sea() {
+      <Shore outline={shoreline.outline_of(atlas, region)} depth={place.depth}/>
+    }
+  }
 }
 
 view Shore(outline: [shoreline.Point], depth: Int) {

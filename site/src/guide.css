@@ -26,6 +26,6 @@
 .entry :global(.portrait) { width: 11rem; }
 .entry > * { margin: 0; }
 
-@media (max-height: 45rem) and (min-width: 62rem) {
+@media (max-height: 45rem) and (min-width: 72rem) {
   .species { grid-template-columns: repeat(4, 1fr); }
 }

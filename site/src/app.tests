@@ -1,0 +1,34 @@
+import test_tabs { css }
+import ./playing { close_the_bay, hold, open_game }
+
+with test_tabs
+
+test "the help's pictures show what their captions say" {
+  tab = open_game()
+  tab.click("How to play")
+  depths = [1, 2, 3].map(
+    n => [1, 2, 3].map(depth => tab.count(css("figure:nth-child({n}) .depth-{depth}")))
+  )
+  expect depths == [[1, 1, 0], [1, 1, 1], [2, 0, 0]]
+  tab.click("Back to the map")
+  expect tab.count(css("dialog")) == 0
+}
+
+test "the map and the hand are on the screen together, from a phone to a desktop" {
+  (width, height) = each((360, 700), (820, 1100), (844, 390), (1024, 700), (1920, 1000))
+  tab = open_game()
+  tab.resize(width, height)
+  close_the_bay(tab)
+  hold(tab, 2, 11, 9)
+  expect not tab.overflows_horizontally(css("html"))
+  for box in tab.bounding_boxes(css("#board, .lookout, .helm")) {
+    expect box.y >= 0.0 and box.y + box.height <= F64(height)
+  }
+}
+
+test "the page survives being poked at random" {
+  set_time_limit(180s)
+  tab = open_game()
+  close_the_bay(tab)
+  tab.run_random_steps(80)
+}

@@ -1,0 +1,7 @@
+.help { width: 36rem; }
+h2 { outline: none; }
+
+.examples { display: grid; grid-template-columns: repeat(3, 1fr); gap: 10px; }
+figure { margin: 0; }
+svg { display: block; width: 100%; max-height: 8rem; border-radius: var(--radius); background: var(--sea); }
+figcaption { margin-top: 4px; color: var(--faded-ink); font-size: 0.78rem; line-height: 1.3; }

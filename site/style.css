@@ -59,3 +59,8 @@ dialog h2 { font-size: 1.6rem; }
 @media (prefers-reduced-motion: reduce) {
   * { animation: none !important; transition: none !important; }
 }
+
+/* On a phone, the bottom of the screen is where the hand is. */
+@media (max-width: 72rem) {
+  .toasts { --toasts-inset: 0.25rem 0.5rem auto auto; }
+}

@@ -1,5 +1,7 @@
 import icons { Icon }
 import widgets/shortcuts { Command }
+import widgets/toasts
+import widgets/tooltips
 import ./aim
 import ./board { Board }
 import ./ending { Ending }
@@ -75,5 +77,7 @@ view Page() {
     } else if game.shows_ending {
       <Ending on.close={game.dismiss_ending()} on.restart={@is_in_harbor = true}/>
     }
+    <toasts.ToastList/>
+    <tooltips.Tooltips/>
   </main>
 }

@@ -2,8 +2,10 @@
 import json { Json }
 import storage
 import extra/undo
+import widgets/toasts
 import ./nesting { Depth }
 import ./voyage { Move, Voyage }
+import ./wildlife
 
 const max_undos = 60
 
@@ -68,6 +70,10 @@ pub fn play(move: Move) {
 
 fn update_records() {
   depth = @current.atlas.deepest().depth
+  for level in @deepest_seen + 1..=depth {
+    toasts.show("New in your field guide: the {wildlife.species_at(level).label}.", kind: :success)
+  }
+
   score = if @current.is_at_finish() { @current.score() } else { 0 }
   @records.change(it => {
     it.deepest = max(it.deepest, depth)

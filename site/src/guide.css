@@ -22,6 +22,8 @@
 .unseen :global(.portrait) { background: var(--paper-shade); }
 .unseen :global(.animal) { filter: brightness(0); opacity: 0.2; }
 
+.rumor { margin: auto 0; color: var(--faded-ink); font: italic 0.95rem/1.3 var(--font-heading); text-align: center; }
+
 .entry { display: grid; justify-items: center; gap: 12px; text-align: center; }
 .entry :global(.portrait) { width: 11rem; }
 .entry > * { margin: 0; }

@@ -2,6 +2,7 @@
 import widgets/dialog
 import ./animals { Portrait }
 import ./game
+import ./nesting { Depth }
 import ./news
 import ./wildlife { Species }
 
@@ -24,6 +25,11 @@ pub view FieldGuide() {
       </button>
     }
   </div>
+  if Depth.of(game.deepest_seen + 1) is some(depth) {
+    <p class="rumor">
+      "Something stranger lives {if depth % 2 == 0 { "in" } else { "on" }} {news.pedigree(depth)}."
+    </p>
+  }
   if @opened is some(species) { <Entry species={species} on.close={@opened = none}/> }
 }
 

@@ -19,8 +19,12 @@ pub view Hand() {
     }
   </div>
   <div class="tools">
-    <button on.click={aim.turn()}><Icon name={icons.rotate_cw}/>"Turn"</button>
-    <button on.click={aim.flip()}><Icon name={icons.flip_horizontal_2}/>"Flip"</button>
+    <button data-tip="Or right-click the map" data-tip-keys="R" on.click={aim.turn()}>
+      <Icon name={icons.rotate_cw}/>"Turn"
+    </button>
+    <button data-tip="Swap left and right" data-tip-keys="F" on.click={aim.flip()}>
+      <Icon name={icons.flip_horizontal_2}/>"Flip"
+    </button>
     <button disabled={not game.can_undo} on.click={game.undo_move()}>
       <Icon name={icons.undo_2}/>"Undo"
     </button>

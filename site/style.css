@@ -13,6 +13,7 @@
   --radius: 10px;
 }
 
+h2 { font-family: var(--font-heading); }
 body { background: var(--sea); }
 
 /* Each level has its own colors, which drift further from nature with depth. */
@@ -46,7 +47,7 @@ body { background: var(--sea); }
   align-items: baseline;
   justify-content: space-between;
   margin: 0;
-  font-size: 1.15rem;
+  font-size: 1.25rem;
 }
 
 .panel > h2 small { color: var(--faded-ink); font: 0.75rem var(--font-sans); }

@@ -71,6 +71,8 @@ nav button:hover { background: #ffffff33; }
 /* On an upright screen, the map and the hand come first and the rest is below them. */
 @media (max-width: 72rem) and (max-aspect-ratio: 11/10) {
   main {
+    --lookout-height: 4.1rem;
+
     grid-template:
       "masthead" "waters" "helm" "records" "guide"
       / minmax(0, max(22rem, 100svh - 22rem));
@@ -79,4 +81,5 @@ nav button:hover { background: #ffffff33; }
   .waters { position: static; margin: -12px -8px 0; }
   .waters :global(.lookout) { margin-inline: 8px; }
   .helm { padding: 8px; }
+  .helm :global(.hand svg) { max-width: 3.6rem; }
 }

@@ -50,7 +50,7 @@ view Page() {
       <h1>"Islands " <em>"Within"</em> " Lakes"</h1>
       <nav>
         <button aria-label="How to play" on.click={@shows_help = true}>
-          <Icon name={icons.compass}/><span>"How to play"</span>
+          <Icon name={icons.circle_question_mark}/><span>"How to play"</span>
         </button>
         <button aria-label="New voyage" on.click={@is_in_harbor = true}>
           <Icon name={icons.sailboat}/><span>"New voyage"</span>

@@ -133,7 +133,7 @@ pub fn Atlas.find(self, id: Size) -> read Place? {
 pub fn Atlas.parent_of(self, place: Place) -> read Place? { @places[try place.parent] }
 
 pub fn Atlas.deepest(self) -> read Place {
-  @places.max_by(place => place.depth) else panic("there's always the sea")
+  @places.max_by(place => (place.depth, place.area())) else panic("there's always the sea")
 }
 
 pub fn Atlas.children_of(self, region: Size) -> List<Size> {

@@ -9,7 +9,7 @@
 
 .promised, .threatened { fill-rule: evenodd; stroke-width: 3; stroke-dasharray: 8 6; }
 .promised { fill: #fff3b855; stroke: white; }
-.threatened { fill: #ff3b2499; stroke: #9c2a1e; }
+.threatened { fill: #ff3b2470; stroke: #9c2a1e; }
 
 .held { filter: drop-shadow(0 4px 5px #04222e99); }
 .held .tile { fill-opacity: 0.85; stroke: white; stroke-width: 2.5; }

@@ -14,11 +14,13 @@ pub view Chart(children: view()) {
   <svg class="chart" viewBox="0 0 {extent} {extent}" role="img" aria-label="The map">
     <Shores atlas={game.current.atlas}/>
     <path class="graticule" d={graticule}/>
+    if family.picked is some(place) {
+      <path class="picked" d={shoreline.footprint(game.current.atlas, place.title.id)}/>
+    }
     for place in game.current.atlas.places key place.title.id {
       <Life place={place} turn={game.current.atlas.turn}/>
     }
     if family.picked is some(place) and not place.is_sea() {
-      <path class="picked" d={shoreline.footprint(game.current.atlas, place.title.id)}/>
       <Signpost place={place}/>
     }
     if splash.start.running {

@@ -1,6 +1,9 @@
 .family { flex: 1; min-height: 4rem; max-height: 70dvh; margin-inline: -6px; font-size: 0.85rem; }
 .family :global(.portrait) { width: 1.5rem; }
 
+/* This takes back part of each indent, to leave room for the deepest names. */
+.family :global(.tree-row) { margin-inline-start: calc(var(--depth) * -0.45rem); }
+
 .details {
   display: flex;
   align-items: start;
@@ -14,4 +17,5 @@
 
 .details :global(.portrait) { width: 2.75rem; }
 .details div { flex: 1; }
+.details button { margin: -6px -6px 0 -8px; }
 .details p { margin: 0; }

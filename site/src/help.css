@@ -1,5 +1,13 @@
 .help { width: 36rem; }
 h2 { outline: none; }
+.stack { --gap: 12px; }
+p { margin: 0; }
+
+.help :global(.shortcuts) {
+  display: grid;
+  grid-template-columns: repeat(auto-fit, minmax(14rem, 1fr));
+  column-gap: 1.5rem;
+}
 
 .examples { display: grid; grid-template-columns: repeat(3, 1fr); gap: 10px; }
 figure { margin: 0; }

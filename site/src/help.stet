@@ -16,7 +16,7 @@ pub view Help(children: view(), on.close) {
         "Each lays one of your three clusters anywhere on the map, replacing what was there."
       </p>
       <div class="examples">
-        <Example sketch=". ..## .#..# .#.# ..#">
+        <Example sketch="..# .#.# #...# .#.# ..#">
           "Land joins at corners, so this ring holds a lake."
         </Example>
         <Example sketch=".### #...# #.#.# #...# .###">
@@ -29,7 +29,7 @@ pub view Help(children: view(), on.close) {
       <p>
         "Your wonder is what all the animals on the map are worth, and deeper ones are worth far more. "
         "A place starts with one animal and gains another each move. "
-        "It has room for one more for every {squares_per_animal} squares, up to {max_herd} in all."
+        "Every {squares_per_animal} squares make room for one more, up to {max_herd} in all."
       </p>
       <p>
         "When two places merge, the larger keeps its name. If they're the same size, the older does."

@@ -23,14 +23,17 @@ pub view Life(place: Place, turn: Size) {
   live scene = scenery.arrange(place, wildlife.herd_size(place, turn))
   live species = wildlife.species_at(place.depth)
 
+  // A full-sized animal would hide a tiny place altogether.
+  live scale = if place.area() < 3 { 0.68 } else { 0.95 }
+
   <g class="life depth-{place.depth} on-{place.terrain.name}">
     <path
       class="plants"
       d={@scene.plants.map(square => "M{coordinates(askew(square))}{motif(place.depth)}").join("")}
     />
     for square in @scene.animals key (square, place.depth) {
-      facing = if luck(square) % 2 == 0 { 0.9 } else { -0.9 }
-      <g transform="translate({coordinates(center_of(square))}) scale({facing} 0.9)">
+      facing = if luck(square) % 2 == 0 { @scale } else { -@scale }
+      <g transform="translate({coordinates(center_of(square))}) scale({facing} {@scale})">
         <g class="arrival" style.animation-delay="{200 + luck(square) % 7 * 60}ms">
           <Animal species={@species}/>
         </g>

@@ -2,7 +2,7 @@
 import ./grid { Square, row_of }
 import ./place { Place }
 
-const letters_per_square = 4.6
+const letters_per_square = 4.3
 
 // `label` is the first and last of the squares that the name is written across, if it fits.
 pub data Scenery { label: (Square, Square)?, animals: List<Square>, plants: List<Square> }

@@ -25,5 +25,12 @@
 
 .lookout.harmful { background: #9c2a1e; }
 .lookout p { flex: 1; margin: 0; max-height: 100%; overflow-y: auto; line-height: 1.25; text-align: center; }
+.lookout div { display: flex; align-items: center; gap: 0 10px; }
 .lookout b { font-size: 1.15rem; color: #ffdf80; }
 .lookout button { background: #ffdf80; color: var(--ink); font-weight: 700; }
+
+@media (max-width: 40rem) {
+  .lookout { padding: 0 8px; font-size: 0.78rem; }
+  .lookout div { flex-direction: column; }
+  .lookout b { font-size: 0.95rem; line-height: 1.2; }
+}

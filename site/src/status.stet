@@ -26,8 +26,10 @@ pub view Lookout() {
       if aim.outcome is some(outcome) { {news.forecast(outcome.events)} } else { {remark()} }
     </p>
     if aim.outcome is some(outcome) {
-      <Gain outcome={outcome}/>
-      if not aim.is_by_mouse { <button on.click={aim.place()}>"Place"</button> }
+      <div>
+        <Gain outcome={outcome}/>
+        if not aim.is_by_mouse { <button on.click={aim.place()}>"Place"</button> }
+      </div>
     }
   </div>
 }
@@ -36,7 +38,7 @@ view Gain(outcome: Outcome) {
   gain = wildlife.score(outcome.atlas) - game.current.score()
 
   <b id="gain">
-    if gain < 0 { "−{-gain}" } else { "+{gain}" }
+    if gain < 0 { "−{gain.abs().with_commas()}" } else { "+{gain.with_commas()}" }
   </b>
 }
 

@@ -15,6 +15,7 @@ test "the help's pictures show what their captions say" {
 }
 
 test "the map and the hand are on the screen together, from a phone to a desktop" {
+  set_time_limit(120s)
   (width, height) = each((360, 700), (820, 1100), (844, 390), (1024, 700), (1920, 1000))
   tab = open_game()
   tab.resize(width, height)

@@ -59,6 +59,9 @@ pub fn Atlas.new(seed: Int) -> Atlas {
 
 // Returns the atlas as it would be one turn later, with these patches laid.
 pub fn Atlas.after(self, patches: [Patch]) -> Atlas {
+  // The new map is the old one with just these patches on it.
+  claim grid.is_patched(result.regions.grid, @regions.grid, patches)
+
   // When places merge, the larger keeps its name, with age breaking ties.
   claim every place in @places {
     if place.heir(result.regions) is some(heir) {

@@ -57,3 +57,15 @@ test "however the map is changed, no two places share a name" (seed: Int) {
     expect Set.of(atlas.places.map(place => place.title.name)).size == atlas.places.size
   }
 }
+
+test "of two equal pieces, the first in reading order keeps the name" {
+  before = Atlas(1).after(patches("#####"))
+  expect name_at(before.after(patches("..~")), 1, 1) == name_at(before, 1, 1)
+}
+
+test "a piece that's cut from one island and joined to another takes the other's name" {
+  before = Atlas(1).after(patches("#######.#"))
+  after = before.after(patches("....~..#"))
+  expect name_at(after, 1, 1) == name_at(before, 1, 1)
+  expect name_at(after, 6, 1) == name_at(before, 9, 1)
+}

@@ -72,15 +72,19 @@ pub fn Grid.joined_to(self, square: Square) -> List<Square> {
   joined
 }
 
-// Each patch replaces whatever was on its square.
-pub fn Grid.lay(edit self, patches: [Patch]) {
-  claim every square in 0..square_count {
+// Each patch replaces whatever was on its square, and nothing else changes.
+pub spec fn is_patched(after: Grid, before: Grid, patches: [Patch]) -> Bool {
+  every square in 0..square_count {
     if patches.any(patch => patch.square == square) {
-      any patch in patches { patch.square == square and @at(square) == patch.terrain }
+      any patch in patches { patch.square == square and after.at(square) == patch.terrain }
     } else {
-      @at(square) == (old self).at(square)
+      after.at(square) == before.at(square)
     }
   }
+}
+
+pub fn Grid.lay(edit self, patches: [Patch]) {
+  claim is_patched(self, old self, patches)
 
   for patch in patches { @terrain[patch.square] = patch.terrain }
 }

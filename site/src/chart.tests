@@ -34,3 +34,17 @@ test "a new lake shows its name for a moment, while its shore settles" {
   tab.reload()
   expect tab.attribute(newest, "d") == settled
 }
+
+test "the new lake and its island are drawn on their own squares" {
+  tab = open_game()
+  close_the_bay(tab)
+  tab.reload()
+  map = tab.bounding_box(css(".chart"))
+  squares = [2, 3].map(depth => {
+    box = tab.bounding_boxes(css(".shore.depth-{depth} .ground")).last()
+      else panic("it isn't drawn")
+    [box.x - map.x, box.y - map.y, box.width, box.height].map(it => (it / map.width * 23.0).round())
+  })
+
+  expect squares == [[9.0, 9.0, 6.0, 5.0], [11.0, 11.0, 2.0, 2.0]]
+}

@@ -15,6 +15,7 @@ test "a new lake joins the tree above its island, and leaves when it drains" {
   expect tab.texts(css("[role=treeitem]"))[..4]
     == ["The Sea", "Pebblestead Island 2", "Loch Willowness 2", "Cinderhaven Island 4"]
   expect generation(tab, 3) == ["Cinderhaven Island 4"]
+  expect tab.count(css("[aria-level=\"4\"] .animal-hedgehog")) == 1
   expect tab.texts(css("#tally")) == ["6 islands and 2 lakes"]
   drain_the_lake(tab)
   expect generation(tab, 1).has("Cinderhaven Island 1")

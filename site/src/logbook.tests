@@ -5,6 +5,7 @@ test "the log tells of each turn, with the latest first" with test_tabs {
   tab = open_game()
   close_the_bay(tab)
   drain_the_lake(tab)
+  expect tab.attribute(css(".log li:first-child"), "value") == "2"
   expect tab.texts(css(".log p")) == [
     "Loch Willowness drains into the sea.",
     "Cinderhaven Island falls back to depth 1.",

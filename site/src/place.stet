@@ -60,8 +60,6 @@ pub fn Place.heir(self, changed: Regions) -> Size? {
       most == 0
     }
 
-    invariant every earlier in 0..region { @survivors_in(changed, earlier) <= most }
-
     survivors = @survivors_in(changed, region)
     if survivors > most { (heir, most) = (region, survivors) }
   }

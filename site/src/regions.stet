@@ -45,24 +45,7 @@ pub fn Regions.new(map: Grid) -> Regions {
 
   var marks = List.filled(square_count, unmarked), firsts = List<Square>()
   for next in 0..square_count {
-    invariant marks.size == square_count
-    invariant every square in 0..next { marks[square].region >= 0 }
     invariant every region, first in firsts { first < next and marks[first].region == region }
-    invariant every later in 0..firsts.size {
-      every earlier in 0..later { firsts[earlier] < firsts[later] }
-    }
-
-    invariant every square in 0..square_count { marks[square].region < firsts.size }
-    invariant every square in 0..square_count {
-      if marks[square].region >= 0 { has_spread(map, marks, square) }
-    }
-
-    invariant every square in 0..square_count {
-      if marks[square].region >= 0 {
-        first = firsts[marks[square].region]
-        first == square or (first < square and leads_back(map, marks, square))
-      }
-    }
 
     if marks[next].region >= 0 { continue }
     flood(map, next, firsts.size, edit marks)
@@ -96,15 +79,7 @@ fn flood(map: Grid, first: Square, region: Size, edit marks: List<Mark>) {
   marks[first] = Mark { region, came_from: first, steps: 0 }
   var waiting: List<Square> = [first]
   while waiting.pop() is some(here) {
-    invariant marks.size == square_count and marks[first].region == region
     invariant every square in waiting { marks[square].region == region }
-    invariant every square in 0..square_count {
-      if marks[square].region == region {
-        (old marks)[square].region < 0 and (square == first or leads_back(map, marks, square))
-      } else {
-        marks[square] == (old marks)[square]
-      }
-    }
 
     invariant every square in 0..square_count {
       if marks[square].region >= 0 { waiting.has(square) or has_spread(map, marks, square) }

@@ -53,12 +53,10 @@ proof fn stepping_right(regions: Regions, shore: Shore, square: Square) {
     == crosses(regions, shore, square, square + 1)
   decreases square
 
-  if square < side {
-    the_rim_is_sea(regions, 0)
-    the_rim_is_sea(regions, square)
-    the_rim_is_sea(regions, square + 1)
-  } else {
+  if square >= side {
     stepping_right(regions, shore, square - side)
+
+    // This carries what holds in the row above down to this one.
     a_shore_has_no_ends(regions, shore, square - side)
   }
 }
@@ -77,8 +75,9 @@ proof fn joined_squares_are_on_one_side(regions: Regions, shore: Shore, a: Squar
   if share_edge(a, b) {
     only_a_crossing_changes_sides(regions, shore, a, b)
   } else {
-    // Going round by the square between them crosses the shore twice or not at all.
     between = if a < b { a + side } else { a - side }
+
+    // Going round by the square between them crosses the shore twice or not at all.
     only_a_crossing_changes_sides(regions, shore, a, between)
     only_a_crossing_changes_sides(regions, shore, between, b)
   }

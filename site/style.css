@@ -13,6 +13,10 @@
   --radius: 10px;
 }
 
+@media (max-width: 40rem), (max-height: 30rem) {
+  :root { --lookout-height: 4.1rem; }
+}
+
 h2 { font-family: var(--font-heading); }
 body { background: var(--sea); }
 

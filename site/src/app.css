@@ -71,8 +71,6 @@ nav button:hover { background: #ffffff33; }
 /* On an upright screen, the map and the hand come first and the rest is below them. */
 @media (max-width: 72rem) and (max-aspect-ratio: 11/10) {
   main {
-    --lookout-height: 4.1rem;
-
     grid-template:
       "masthead" "waters" "helm" "records" "guide"
       / minmax(0, max(22rem, 100svh - 22rem));

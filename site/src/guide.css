@@ -30,4 +30,5 @@
 
 @media (max-height: 45rem) and (min-width: 72rem) {
   .species { grid-template-columns: repeat(4, 1fr); }
+  .rumor { font-size: 0.85rem; }
 }

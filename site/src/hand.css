@@ -28,7 +28,7 @@
   box-shadow: 0 4px 10px #22343c30;
 }
 
-.hand svg { width: 100%; max-width: 4.5rem; }
+.hand svg { width: 100%; max-width: clamp(3rem, 18svh - 4.25rem, 4.5rem); }
 .tile { stroke: white; stroke-width: 0.9; }
 
 .tools button {

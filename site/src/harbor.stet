@@ -24,7 +24,7 @@ pub view Harbor(on.close) {
       }
       <div class="row">
         <button on.click={on.close()}>"Stay here"</button>
-        <button class="end" on.click={set_sail(Random.below(1_000_000_000))}>"Random deal"</button>
+        <button on.click={set_sail(Random.below(1_000_000_000))}>"Random deal"</button>
         <button class="primary" on.click={set_sail(game.todays_seed())}>"Today's deal"</button>
       </div>
     </div>

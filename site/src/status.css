@@ -29,7 +29,7 @@
 .lookout b { font-size: 1.15rem; color: #ffdf80; }
 .lookout button { background: #ffdf80; color: var(--ink); font-weight: 700; }
 
-@media (max-width: 40rem) {
+@media (max-width: 40rem), (max-height: 30rem) {
   .lookout { padding: 0 8px; font-size: 0.78rem; }
   .lookout div { flex-direction: column; }
   .lookout b { font-size: 0.95rem; line-height: 1.2; }

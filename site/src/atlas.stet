@@ -73,10 +73,26 @@ pub fn Atlas.after(self, patches: [Patch]) -> Atlas {
     }
   }
 
+  // A new place is younger than all those before it.
+  claim result.turn == @turn + 1
+  claim every place in result.places {
+    (place.title.id >= @next_id) == (place.title.named_on == result.turn)
+  }
+
+  // Of the places that are named together, the first in reading order is the older.
+  claim every i, a in result.places {
+    every j, b in result.places {
+      if a.title.named_on == result.turn and b.title.named_on == result.turn {
+        is_older(a.title, b.title) == (result.regions.firsts[i] < result.regions.firsts[j])
+      }
+    }
+  }
+
   // Nothing ever takes the sea's name away.
   claim result.places[sea].title == @places[sea].title
 
   // A title never jumps to an unrelated place, and one that's been lost never comes back.
+  claim result.next_id >= @next_id
   claim every region, place in result.places {
     place.title.id >= @next_id or any was in @places {
       was.title == place.title and was.heir(result.regions) == region
@@ -91,10 +107,16 @@ pub fn Atlas.after(self, patches: [Patch]) -> Atlas {
   Atlas { regions, places, turn: @turn + 1, seed: @seed, next_id }
 }
 
+spec fn is_older(a: Title, b: Title) -> Bool {
+  a.named_on < b.named_on or (a.named_on == b.named_on and a.id < b.id)
+}
+
 spec fn may_keep_its_name(kept: Place, rival: Place) -> Bool {
-  is_larger = kept.area() > rival.area()
-  wins_a_tie = kept.area() == rival.area() and kept.title.named_on <= rival.title.named_on
-  kept.is_sea() or (not rival.is_sea() and (is_larger or wins_a_tie))
+  is_larger = kept.squares.size > rival.squares.size
+  wins_a_tie = kept.squares.size == rival.squares.size and is_older(kept.title, rival.title)
+  kept.title == rival.title
+    or kept.parent is none
+    or (rival.parent is not none and (is_larger or wins_a_tie))
 }
 
 // Returns each region's title, which is either inherited or new, and the next id that's unused.
@@ -111,6 +133,12 @@ fn Atlas.titles_for(self, regions: Regions, heirs: [Size?]) -> (List<Title>, Siz
 
   claim every i, a in result.0 {
     every j, b in result.0 { i == j or a.id != b.id }
+  }
+
+  claim every i, a in result.0 {
+    every j, b in result.0 {
+      if i < j and b.id >= @next_id { a.id < b.id }
+    }
   }
 
   var titles = List<Title>(), next_id = @next_id

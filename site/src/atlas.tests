@@ -18,6 +18,38 @@ test "between islands of one size, the older keeps its name" {
   expect merged.places.map(place => place.title.name) == ["The Sea", name_at(before, older, 1)]
 }
 
+test "of equal places that were named together, the first in reading order keeps its name" {
+  // The second pair tells reading order from left to right. The last two pairs are lakes.
+  (sketch, link, column, row) = each(
+    ("##.##", "..#", 1, 1),
+    ("...## ##...", "..#", 4, 1),
+    ("##### #~#~# #####", ". ..~", 2, 2),
+    ("##### ###~# #~### #####", ". .~~", 4, 2),
+  )
+  before = Atlas(1).after(patches(sketch))
+  merged = before.after(patches(link))
+  expect merged.places.size == before.places.size - 1
+  expect name_at(merged, column, row) == name_at(before, column, row)
+}
+
+test "of two places named together, the older stays so when the other grows ahead of it" {
+  named = Atlas(1).after(patches("#.#", 1, 2))
+  grown = named.after(patches("..# ... #.."))
+  expect grown.places[1].title == named.places[2].title
+  expect name_at(grown.after(patches("#", 2, 2)), 3, 1) == name_at(named, 1, 2)
+}
+
+test "when three islands merge, the older of the two largest keeps its name" {
+  before = Atlas(1).after(patches("#", 3, 1)).after(patches("##", 4, 3)).after(patches("##", 1, 3))
+  merged = before.after(patches("#", 3, 2))
+  expect merged.places.map(place => place.title.name) == ["The Sea", name_at(before, 4, 3)]
+}
+
+test "an island's size leaves out the lake inside it" {
+  before = Atlas(1).after(patches(".#..##### #~# .#."))
+  expect name_at(before.after(patches("#", 4, 1)), 2, 1) == name_at(before, 5, 1)
+}
+
 test "sizes are compared as they were before the cluster landed" {
   before = Atlas(1).after(patches("##.###"))
   expect name_at(before.after(patches("..#.~~")), 1, 1) == name_at(before, 4, 1)

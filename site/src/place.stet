@@ -33,15 +33,17 @@ pub fn Place.outranks(self, other: Place) -> Bool {
 
 // How many of this place's squares have come through a change as part of this region.
 pub fn Place.survivors_in(self, changed: Regions, region: Size) -> Size {
+  claim result == @squares.count(it => changed.grid.at(it) == @terrain and changed.of(it) == region)
+
   @squares.count(square => changed.of(square) == region and changed.grid.at(square) == @terrain)
 }
 
 // Returns the region that this place has become after a change, or none if it's been wiped out.
 // If it's been split, that's the one with its largest piece.
 pub fn Place.heir(self, changed: Regions) -> Size? {
-  claim if @is_sea() { result == sea }
+  claim if @parent is none { result == sea }
   claim if result is some(heir) { heir < changed.count() }
-  claim if not @is_sea() {
+  claim if @parent is not none {
     every region in 0..changed.count() {
       if result is some(heir) {
         @survivors_in(changed, heir) >= max(1, @survivors_in(changed, region))
@@ -49,6 +51,11 @@ pub fn Place.heir(self, changed: Regions) -> Size? {
         @survivors_in(changed, region) == 0
       }
     }
+  }
+
+  // Of equal pieces, it's the first in reading order.
+  claim if result is some(heir) {
+    every earlier in 0..heir { @survivors_in(changed, earlier) < @survivors_in(changed, heir) }
   }
 
   if @is_sea() { return changed.of(0) }

@@ -3,6 +3,9 @@ import ./grid { Grid, Patch, Square, square_count }
 import ./names
 import ./nesting { Depth, sea }
 import ./place { Place, Title, keeper }
+
+part proofs/atlas
+
 import ./regions { Regions }
 
 pub type Atlas {
@@ -99,12 +102,28 @@ pub fn Atlas.after(self, patches: [Patch]) -> Atlas {
     }
   }
 
+  // A place that still has just the same squares of land or water is never renamed.
+  claim every before, was in @places {
+    every region, place in result.places {
+      if is_unchanged(@regions, before, result.regions, region) { place.title == was.title }
+    }
+  }
+
   var map = copy @regions.grid
   map.lay(patches)
   regions = Regions(map)
+  proof unchanged_places_have_no_rivals(self, regions)
   (titles, next_id) = @titles_for(regions, @places.map(place => place.heir(regions)))
   places = List.filled_by(regions.count(), region => survey(regions, region, titles[region]))
   Atlas { regions, places, turn: @turn + 1, seed: @seed, next_id }
+}
+
+spec fn is_unchanged(regions: Regions, before: Size, changed: Regions, region: Size) -> Bool {
+  every square in 0..square_count {
+    is_in_it = regions.of(square) == before
+    is_in_it == (changed.of(square) == region)
+      and (not is_in_it or changed.grid.at(square) == regions.grid.at(square))
+  }
 }
 
 spec fn is_older(a: Title, b: Title) -> Bool {

@@ -11,6 +11,9 @@ pub fn column_of(square: Square) -> Int { square % side }
 pub fn row_of(square: Square) -> Int { square / side }
 
 pub fn square_at(column: Int, row: Int) -> Square? {
+  claim (result is not none) == (0 <= column < side and 0 <= row < side)
+  claim if result is some(square) { column_of(square) == column and row_of(square) == row }
+
   if 0 <= column < side and 0 <= row < side { row * side + column } else { none }
 }
 
@@ -18,8 +21,14 @@ pub fn nearest_square(column: Int, row: Int) -> Square {
   row.clamp(0, side - 1) * side + column.clamp(0, side - 1)
 }
 
+pub spec fn is_inside_rim(column: Int, row: Int) -> Bool {
+  1 <= column <= side - 2 and 1 <= row <= side - 2
+}
+
 // The outermost squares stand for the open sea, which goes on beyond the map.
 pub fn is_rim(square: Square) -> Bool {
+  claim result == not is_inside_rim(column_of(square), row_of(square))
+
   square < side or square >= square_count - side or square % side == 0 or square % side == side - 1
 }
 
@@ -31,6 +40,16 @@ pub fn share_edge(a: Square, b: Square) -> Bool {
 
 pub fn share_corner(a: Square, b: Square) -> Bool {
   b == a + side + 1 or b == a + side - 1 or b == a - side + 1 or b == a - side - 1
+}
+
+// Every claim about joining or surrounding rests on those two, so this says what they mean on the
+// map. It leaves out only a pair that's both on the rim, and so both in the sea.
+pub proof fn neighbors_are_as_drawn(a: Square, b: Square) {
+  require not (is_rim(a) and is_rim(b))
+
+  spec (across, down) = ((column_of(a) - column_of(b)).abs(), (row_of(a) - row_of(b)).abs())
+  claim share_edge(a, b) == (across + down == 1)
+  claim share_corner(a, b) == (across == 1 and down == 1)
 }
 
 // One square's worth of a cluster that's being laid on the map.

@@ -55,7 +55,9 @@ pub fn Place.heir(self, changed: Regions) -> Size? {
 
   // Of equal pieces, it's the first in reading order.
   claim if result is some(heir) {
-    every earlier in 0..heir { @survivors_in(changed, earlier) < @survivors_in(changed, heir) }
+    every earlier in 0..heir {
+      @survivors_in(changed, earlier) < @survivors_in(changed, heir)
+    }
   }
 
   if @is_sea() { return changed.of(0) }

@@ -1,3 +1,4 @@
+import ./deck { Shape }
 import ./sketches { at }
 
 fn sketch_of(cluster: Cluster) -> Text {
@@ -19,6 +20,10 @@ expect sketch_of(hook.posed(Pose { is_flipped: true })) == "~## ..#"
 test "a turn or a flip acts on the cluster as it's now held" (pose: Pose) {
   expect hook.posed(pose.turned()) == hook.posed(pose).turned()
   expect hook.posed(pose.flipped()) == hook.posed(pose).flipped()
+}
+
+test "each shape in the deck is read as it's sketched" {
+  for shape in Shape.all { expect sketch_of(Cluster(shape.sketch)) == shape.sketch }
 }
 
 test "a cluster fits right up to the rim, and no further" {

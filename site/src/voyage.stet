@@ -3,7 +3,7 @@ import json { Json }
 import ./atlas { Atlas }
 import ./cluster { Cluster, Pose }
 import ./deck { Shape }
-import ./grid { Patch, Square }
+import ./grid { Grid, Patch, Square, square_count }
 import ./news { Event }
 import ./wildlife
 
@@ -39,6 +39,8 @@ pub fn Voyage.is_at_finish(self) -> Bool { @moves.size == length }
 pub fn Voyage.score(self) -> Int { wildlife.score(@atlas) }
 
 pub fn Voyage.cluster(self, slot: Slot, pose: Pose) -> Cluster {
+  claim cluster.is_posed(result, Cluster(@hand[slot].sketch), pose)
+
   Cluster(@hand[slot].sketch).posed(pose)
 }
 
@@ -52,7 +54,36 @@ pub data Outcome { patches: List<Patch>, atlas: Atlas, events: List<Event> }
 
 pub fn Outcome.is_harmful(self) -> Bool { @events.any(it => it.is_setback()) }
 
+// A square that's under a tile takes that tile's terrain, and every other square is left alone.
+spec fn is_laid(after: Grid, before: Grid, held: Cluster, column: Int, row: Int) -> Bool {
+  every square in 0..square_count {
+    if any tile in held.tiles { tile.lands_on(square, column, row) } {
+      any tile in held.tiles {
+        tile.lands_on(square, column, row) and after.at(square) == tile.terrain
+      }
+    } else {
+      after.at(square) == before.at(square)
+    }
+  }
+}
+
 pub fn Voyage.preview(self, move: Move) -> Outcome? {
+  spec held = @cluster(move.slot, move.pose)
+
+  // A cluster can go anywhere that's inside the rim.
+  claim (result is not none) == held.fits_at(move.column, move.row)
+
+  // The preview is the old map with the held cluster on it.
+  claim if result is some(shown) {
+    held.covers(shown.patches, move.column, move.row)
+      and is_laid(shown.atlas.regions.grid, @atlas.regions.grid, held, move.column, move.row)
+  }
+
+  // It takes just one turn, so all that's claimed of a turn's names and news holds for it.
+  claim if result is some(shown) {
+    shown.atlas == @atlas.after(shown.patches) and shown.events == news.between(@atlas, shown.atlas)
+  }
+
   patches = try @patches(move)
   atlas = @atlas.after(patches)
   events = news.between(@atlas, atlas)
@@ -61,13 +92,28 @@ pub fn Voyage.preview(self, move: Move) -> Outcome? {
 
 // Returns false if the cluster doesn't fit on the map there.
 pub fn Voyage.play(edit self, move: Move) -> Bool {
+  claim result == (old self).cluster(move.slot, move.pose).fits_at(move.column, move.row)
   claim result == ((old self).patches(move) is not none)
   claim if result { @moves == old @moves + [move] } else { identical(self, old self) }
 
   // A move does just what its preview showed.
   claim if (old self).preview(move) is some(shown) { @atlas == shown.atlas }
 
-  // The rest of the hand stays as it was.
+  // The log gains just what was forecast, and a move with nothing to tell isn't in it.
+  claim if (old self).preview(move) is some(shown) {
+    if shown.events.is_empty() {
+      @log == old @log
+    } else {
+      @log == old @log + [LogEntry { move_number: @moves.size, events: shown.events }]
+    }
+  }
+
+  // The slot gets the next cluster of the same deal, and the rest of the hand stays as it was.
+  claim @seed == old @seed
+  claim if result {
+    @hand[move.slot] == deck.deal(@seed, hand_size + (old @moves).size)
+  }
+
   claim every slot in 0..hand_size { slot == move.slot or @hand[slot] == (old @hand)[slot] }
 
   outcome = @preview(move) else return false

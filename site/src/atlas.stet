@@ -182,7 +182,13 @@ pub fn Atlas.find(self, id: Size) -> read Place? {
 
 pub fn Atlas.parent_of(self, place: Place) -> read Place? { @places[try place.parent] }
 
+// Of the deepest places, this is the largest.
 pub fn Atlas.deepest(self) -> read Place {
+  claim @places.has(result)
+  claim every place in @places {
+    place.depth < result.depth or (place.depth == result.depth and place.area() <= result.area())
+  }
+
   @places.max_by(place => (place.depth, place.area())) else panic("there's always the sea")
 }
 

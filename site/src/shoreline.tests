@@ -1,5 +1,5 @@
-import ./grid { Patch, square_count }
-import ./sketches { at, patches, weathered_map }
+import ./grid { square_count }
+import ./sketches { at, atlas_of, patches, weathered_map }
 
 // Reads back the points that a path passes through.
 fn points_on(commands: Str) -> List<Point> {
@@ -33,9 +33,7 @@ fn region_shown(painted: [List<Point>], point: Point) -> Int {
 }
 
 test "the middle of every square shows the place that it belongs to" {
-  map = weathered_map(each(0..12))
-  inside = List.filled_by(square_count, i => Square(i)).filter(square => not grid.is_rim(square))
-  atlas = Atlas(1).after(inside.map(square => Patch { square, terrain: map.at(square) }))
+  atlas = atlas_of(weathered_map(each(0..12)))
   painted = shores(atlas)
   for square in 0..square_count {
     expect region_shown(painted, center_of(square)) == atlas.regions.of(square)

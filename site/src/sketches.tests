@@ -1,5 +1,6 @@
 // Helpers that let a test draw a map as text.
 import random
+import ./atlas { Atlas }
 import ./cluster { Cluster }
 import ./grid { Grid, Patch, Square }
 
@@ -31,6 +32,12 @@ pub fn bullseye() -> Grid {
   }
 
   drawn
+}
+
+// The map with all of its places named in one turn.
+pub fn atlas_of(map: Grid) -> Atlas {
+  inside = List.filled_by(grid.square_count, i => Square(i)).filter(square => not grid.is_rim(square))
+  Atlas(1).after(inside.map(square => Patch { square, terrain: map.at(square) }))
 }
 
 // Single squares of land or water, anywhere inside the rim.

@@ -3,6 +3,8 @@ import ./atlas { Atlas }
 import ./nesting { Depth, max_depth }
 import ./place { Place }
 
+part proofs/wildlife
+
 pub const max_herd = 4
 pub const squares_per_animal = 6
 
@@ -35,9 +37,18 @@ pub fn Species.counted(self, count: Size) -> Text { count.with_noun(@label, @plu
 
 pub fn room_in(place: Place) -> Size { min(max_herd, 1 + place.area() / squares_per_animal) }
 
-// One animal arrives when a place is named, and another each turn until there's no more room.
+// One animal arrives when a place is named, and another each turn until there's no more room. The
+// numbers are README.md's, written out so that a slip in the constants above can't change them too.
+spec fn animals_in(place: Place, turn: Int) -> Int {
+  (squares, age) = (place.squares.size, turn - place.title.named_on)
+  if squares >= 18 and age >= 3 { return 4 }
+  if squares >= 12 and age >= 2 { return 3 }
+  if squares >= 6 and age >= 1 { 2 } else { 1 }
+}
+
 pub fn herd_size(place: Place, turn: Size) -> Size {
   require place.title.named_on <= turn
+  claim result == animals_in(place, turn)
   claim 1 <= result <= max_herd
 
   // There's a square for each of them to stand on.
@@ -46,16 +57,48 @@ pub fn herd_size(place: Place, turn: Size) -> Size {
   min(room_in(place), 1 + turn - place.title.named_on)
 }
 
+spec fn worth(place: Place, turn: Int) -> Int {
+  animals_in(place, turn) * species_at(place.depth).points
+}
+
 pub fn points_of(place: Place, turn: Size) -> Int {
+  claim result == worth(place, turn)
+
   herd_size(place, turn) * species_at(place.depth).points
 }
 
-pub fn score(atlas: Atlas) -> Int { atlas.places.sum(place => points_of(place, atlas.turn)) }
+pub fn score(atlas: Atlas) -> Int {
+  claim result == atlas.places.sum(place => worth(place, atlas.turn))
+
+  atlas.places.sum(place => points_of(place, atlas.turn))
+}
 
 pub data Population { key species: Species, count: Int }
 
+spec fn animals_at(places: [Place], turn: Int, depth: Int) -> Int {
+  places.filter(place => place.depth == depth).sum(place => animals_in(place, turn))
+}
+
 // The animals that count toward the score, from the commonest to the rarest.
 pub fn census(atlas: Atlas) -> List<Population> {
+  // There's a row for each depth from 1 to the deepest, with all the animals that live there.
+  claim every place in atlas.places { place.depth <= result.size }
+  claim any place in atlas.places { place.depth == result.size }
+  claim every i, row in result {
+    Int(row.species) == i + 1 and row.count == animals_at(atlas.places, atlas.turn, i + 1)
+  }
+
+  // So the census accounts for the whole score, and no more.
+  claim result.sum(row => row.count * row.species.points)
+      == atlas.places.sum(place => worth(place, atlas.turn)) by {
+    rows_add_up(result, atlas.places, atlas.turn)
+    sum_same(
+      atlas.places,
+      place => worth_down_to(place, atlas.turn, result.size),
+      place => worth(place, atlas.turn),
+    )
+  }
+
   Species.all[1..atlas.deepest().depth + 1].map(species => {
     homes = atlas.places.filter(place => place.depth == species.depth())
     Population { species, count: homes.sum(place => herd_size(place, atlas.turn)) }

@@ -23,8 +23,62 @@ fn event(place: Place, take change: Change) -> Event {
   }
 }
 
+spec fn is_about(item: Event, place: Place) -> Bool {
+  (item.id, item.name) == (place.title.id, place.title.name)
+    and (item.terrain, item.depth) == (place.terrain, place.depth)
+}
+
+spec fn is_new(place: Place, before: Atlas) -> Bool {
+  every was in before.places { was.title.id != place.title.id }
+}
+
+spec fn is_fate(change: Change, was: Place, after: Atlas) -> Bool {
+  region = was.heir(after.regions) else return change is :wiped_out
+  heir = after.places[region]
+  match change {
+    :merged(into, depth) =>
+      heir.title.id != was.title.id and into == heir.mention() and depth == heir.depth
+    :moved(depth) => heir.title.id == was.title.id and depth == heir.depth and depth != was.depth
+    :formed(_) | :wiped_out => false
+  }
+}
+
+// It's been wiped out, or what it has become is nearer to the sea.
+pub spec fn is_set_back(was: Place, after: Atlas) -> Bool {
+  if was.heir(after.regions) is some(heir) { after.places[heir].depth < was.depth } else { true }
+}
+
+spec fn has_happened(item: Event, before: Atlas, after: Atlas) -> Bool {
+  if item.change is :formed(_) {
+    any place in after.places { is_about(item, place) and is_new(place, before) }
+  } else {
+    any was in before.places { is_about(item, was) and is_fate(item.change, was, after) }
+  }
+}
+
+spec fn carries_on(was: Place, after: Atlas) -> Bool {
+  was.heir(after.regions) is some(heir)
+    and after.places[heir].title.id == was.title.id
+    and after.places[heir].depth == was.depth
+}
+
 // Setbacks come first, then new places, and then the rest.
 pub fn between(before: Atlas, after: Atlas) -> List<Event> {
+  // Nothing is told that didn't happen.
+  claim every item in result { has_happened(item, before, after) }
+
+  // Every new place is told of, and so is each that loses its name or changes its depth.
+  claim every place in after.places {
+    if is_new(place, before) and place.parent is not none {
+      any item in result { is_about(item, place) and item.change is :formed(_) }
+    }
+  }
+
+  claim every was in before.places {
+    carries_on(was, after)
+      or any item in result { is_about(item, was) and is_fate(item.change, was, after) }
+  }
+
   var events = List<Event>()
   for place in after.places {
     if before.find(place.title.id) is none and after.parent_of(place) is some(parent) {
@@ -40,6 +94,12 @@ pub fn between(before: Atlas, after: Atlas) -> List<Event> {
 }
 
 fn fate_of(place: Place, after: Atlas) -> Change? {
+  claim if result is some(change) {
+    is_fate(change, place, after)
+  } else {
+    carries_on(place, after)
+  }
+
   heir = after.places[place.heir(after.regions) else return :wiped_out]
   if heir.title.id != place.title.id { return :merged(heir.mention(), heir.depth) }
   if heir.depth != place.depth { :moved(heir.depth) } else { none }

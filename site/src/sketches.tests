@@ -36,7 +36,8 @@ pub fn bullseye() -> Grid {
 
 // The map with all of its places named in one turn.
 pub fn atlas_of(map: Grid) -> Atlas {
-  inside = List.filled_by(grid.square_count, i => Square(i)).filter(square => not grid.is_rim(square))
+  inside =
+    List.filled_by(grid.square_count, i => Square(i)).filter(square => not grid.is_rim(square))
   Atlas(1).after(inside.map(square => Patch { square, terrain: map.at(square) }))
 }
 

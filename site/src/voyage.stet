@@ -84,6 +84,11 @@ pub fn Voyage.preview(self, move: Move) -> Outcome? {
     shown.atlas == @atlas.after(shown.patches) and shown.events == news.between(@atlas, shown.atlas)
   }
 
+  // The player is warned just when a place would be wiped out or brought nearer to the sea.
+  claim if result is some(shown) {
+    shown.is_harmful() == any was in @atlas.places { news.is_set_back(was, shown.atlas) }
+  }
+
   patches = try @patches(move)
   atlas = @atlas.after(patches)
   events = news.between(@atlas, atlas)

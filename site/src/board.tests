@@ -1,5 +1,7 @@
 import test_tabs { BrowserTab, css }
-import ./playing { close_the_bay, figures, hold, lookout, open_game }
+import ./playing {
+  aim_long_move, close_the_bay, figures, hold, lookout, open_game, open_long_voyage,
+}
 
 with test_tabs
 
@@ -44,6 +46,17 @@ test "a careless channel gets a warning, and then drains the lake" {
   tab.press("enter")
   tab.press("enter")
   expect figures(tab) == "15 2 38"
+}
+
+test "a channel at depth 11 costs just what was foretold" {
+  tab = open_long_voyage(160)
+  expect figures(tab) == "1,774 11 ∞"
+  aim_long_move(tab, 161)
+  expect lookout(tab)
+    == "Careful! Lake Dapplestead drains into the sea. Ivyness Garden becomes part of Dapplemoor Holm. And 8 more changes."
+  expect tab.texts(css("#gain")) == ["−1,571"] and tab.count(css(".threatened")) == 10
+  tab.press("enter")
+  expect figures(tab) == "203 7 ∞"
 }
 
 test "turning and flipping move the held cluster's squares" {

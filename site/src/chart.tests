@@ -1,5 +1,6 @@
 import test_tabs { BrowserTab, css, wait }
-import ./playing { close_the_bay, drain_the_lake, open_game }
+import ./playing { close_the_bay, drain_the_lake, open_game, open_long_voyage }
+import ./wildlife { Species }
 
 with test_tabs
 
@@ -20,6 +21,12 @@ test "the animals on the map are the ones that are scored" {
   expect census(tab) == [9, 2, 1]
   drain_the_lake(tab)
   expect census(tab) == [13, 1, 0]
+}
+
+test "all twelve species are drawn on a map that goes all the way down" {
+  tab = open_long_voyage(160)
+  drawn = Species.all.map(it => tab.count(css(".life.depth-{it.depth()} .animal-{it.name}")))
+  expect drawn == [4, 6, 5, 4, 4, 4, 4, 4, 4, 3, 2, 1]
 }
 
 test "a new lake shows its name for a moment, while its shore settles" {

@@ -1,6 +1,6 @@
 import test_tabs { BrowserTab, css }
 import ./cluster { Pose }
-import ./playing { close_the_bay, figures, lay, open_game }
+import ./playing { close_the_bay, figures, lay, open_game, open_long_voyage, play_long_move }
 import ./voyage { Move }
 
 with test_tabs
@@ -21,6 +21,24 @@ test "the last move ends the voyage, and counts its animals" {
   tab.click("Copy result")
   expect tab.copied()
     == "Islands Within Lakes: 25 wonder. I charted Cinderhaven Island, an island in a lake on an island."
+}
+
+test "a voyage that ends at depth 7 counts the animals of every level" {
+  tab = open_long_voyage(39)
+  play_long_move(tab, 40)
+  expect tab.texts(css("#pedigree"))
+    == ["Cindervale Eyot is an island{" in a lake on an island".repeat(3)}."]
+  expect tab.count(css(".ending > .portrait .animal-snail")) == 1
+  expect tab.texts(css(".ending li")) == [
+    "13 puffins",
+    "6 lily frogs",
+    "4 blossom hedgehogs",
+    "4 crowned axolotls",
+    "3 jackalopes",
+    "2 lantern jellies",
+    "1 lighthouse snail",
+  ]
+  expect tab.texts(css("#result")) == ["208 wonder Your best is 208."]
 }
 
 test "building after the end doesn't raise the best score" {

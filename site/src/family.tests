@@ -1,5 +1,6 @@
 import test_tabs { BrowserTab, css }
-import ./playing { close_the_bay, drain_the_lake, open_game }
+import ./wildlife { Species }
+import ./playing { close_the_bay, drain_the_lake, open_game, open_long_voyage, play_long_move }
 
 with test_tabs
 
@@ -41,4 +42,64 @@ test "a branch that's been closed stays closed as the map changes" {
   tab.press("left")
   close_the_bay(tab)
   expect generation(tab, 2) == ["Loch Willowness 2"]
+}
+
+// Each row is indented by its level.
+fn outline(tab: BrowserTab) -> Text {
+  levels = List.filled_by(12, depth => generation(tab, depth))
+  rows = tab.texts(css("[role=treeitem]")).map(row => {
+    depth = levels.find_where(level => level.has(row)) else panic("a row has no level")
+    "  ".repeat(depth) + row
+  })
+
+  rows.join("\n")
+}
+
+test "the tree goes down eleven generations, and a channel cuts four of them out" {
+  tab = open_long_voyage(160)
+  expect outline(tab) == """
+    The Sea
+      Dapplemoor Holm 4
+        Lake Dapplestead 8
+          Ivyness Garden 16
+            Loch Vespervale 32
+              Misthaven Eyot 60
+                Loch Willowcombe 100
+                  Alderhaven Island 160
+                    Elderwyn Pool 280
+                      Sorrelhaven Cay 360
+                        Hazelstead Mere 400
+                          Cindervale Eyot 350
+        Emberhollow Water 2
+      Elderdell Island 1
+      Fenbourne Island 1
+    """
+  expect tab.texts(css("#tally")) == ["8 islands and 6 lakes"]
+  for depth, species in Species.all {
+    portraits = tab.count(css("[aria-level=\"{depth + 1}\"] .animal-{species.name}"))
+    expect portraits == generation(tab, depth).size
+  }
+
+  // This far down, the middle of a row is the arrow that closes it.
+  tab.click(css("[role=treeitem] .portrait.depth-10"))
+  expect tab.texts(css(".details p")) == [
+    "Hazelstead Mere is a lake on an island{" in a lake on an island".repeat(4)}.",
+    "It has 8 squares and 2 star whales.",
+  ]
+
+  play_long_move(tab, 161)
+  expect outline(tab) == """
+    The Sea
+      Misthaven Eyot 4
+        Loch Willowcombe 8
+          Alderhaven Island 16
+            Elderwyn Pool 32
+              Sorrelhaven Cay 45
+                Hazelstead Mere 50
+                  Cindervale Eyot 40
+      Dapplemoor Holm 4
+        Emberhollow Water 2
+      Elderdell Island 1
+      Fenbourne Island 1
+    """
 }

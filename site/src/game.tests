@@ -1,6 +1,9 @@
 import test_tabs { css, open_tab, wait }
 import ./cluster { Pose }
-import ./playing { close_the_bay, drain_the_lake, figures, open_game }
+import ./long_voyage { Recording }
+import ./playing {
+  close_the_bay, drain_the_lake, figures, open_game, open_long_voyage, play_long_move,
+}
 
 with test_tabs
 
@@ -19,6 +22,15 @@ test "undo brings a drained lake back by name, even after a reload" {
   tab.press("ctrl+z")
   tab.reload()
   expect figures(tab) == "17 3 39"
+}
+
+test "turned and flipped moves are saved as they were played" {
+  tab = open_long_voyage(0)
+  for number in 1..=3 { play_long_move(tab, number) }
+  recorded = long_voyage.recording()
+  expect recorded.moves[..3].any(move => move.pose.is_flipped and move.pose.turns % 2 == 1)
+  expect json.decode<Recording>(tab.stored(:local, "voyage") else "")
+    == Recording { seed: recorded.seed, moves: recorded.moves[..3] }
 }
 
 test "two tabs take turns at one voyage" {

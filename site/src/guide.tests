@@ -1,5 +1,5 @@
 import test_tabs { css, wait }
-import ./playing { close_the_bay, drain_the_lake, open_game }
+import ./playing { close_the_bay, drain_the_lake, open_game, open_long_voyage, play_long_move }
 
 with test_tabs
 
@@ -25,4 +25,31 @@ test "a first sighting is announced once, and the guide hints at the next" {
   tab.click("Undo")
   close_the_bay(tab)
   expect tab.count(css(".toast")) == 0
+}
+
+test "a move from depth 9 to 11 announces both animals, and completes the guide" {
+  tab = open_long_voyage(80)
+  play_long_move(tab, 81)
+  tab.reload()
+  expect tab.texts(css("#sighted")) == ["10 of 12"] and tab.count(css(".unseen")) == 2
+  expect tab.texts(css(".rumor"))
+    == ["Something stranger lives{" in a lake on an island".repeat(5)}."]
+
+  play_long_move(tab, 82)
+  expect tab.count(css(".toast")) == 2
+  expect tab.is_visible("New in your field guide: the star whale.")
+  expect tab.is_visible("New in your field guide: the world turtle.")
+  expect tab.texts(css("#sighted")) == ["12 of 12"] and tab.count(css(".unseen, .rumor")) == 0
+  tab.click("Depth 11: The world turtle")
+  expect tab.texts(css(".entry p")) == [
+    "On its back is a sea. In that sea is an island.",
+    "Its home is an island{" in a lake on an island".repeat(5)}. Each is worth 350 wonder.",
+  ]
+}
+
+test "an animal's page gives away neither its name nor its note until it's sighted" {
+  tab = open_game()
+  tab.click("Depth 3: Not yet sighted")
+  expect tab.texts(css(".entry h2, .entry p"))
+    == ["Not yet sighted", "Its home is an island in a lake on an island. Each is worth 4 wonder."]
 }

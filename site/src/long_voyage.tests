@@ -19,6 +19,16 @@ pub fn recording() -> Recording {
   json.try_decode<Recording>(saved_text.utf8_lossy()) else panic("the long voyage can't be read")
 }
 
+pub fn after(move_count: Size) -> Voyage {
+  saved = recording()
+  var game = Voyage(saved.seed)
+  for move in saved.moves[..move_count] {
+    if not game.play(move) { panic("a move was refused") }
+  }
+
+  game
+}
+
 const after_40_moves = """
   ..#..............#...  1 Bramfall Island
   #####...........###..  1 Corriecombe Holm

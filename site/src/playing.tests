@@ -2,11 +2,23 @@
 // and a cove.
 import json
 import test_tabs { BrowserTab, css, open_tab }
+import ./long_voyage
 import ./voyage { Move }
+
+pub fn load(tab: BrowserTab, moves: [Move], seed: Int = 0) {
+  tab.store(:local, "voyage", "\{\"seed\":{seed},\"moves\":{json.encode(moves)}}")
+}
 
 pub fn open_game(moves: [Move] = []) -> BrowserTab {
   tab = open_tab("/")
-  tab.store(:local, "voyage", "\{\"seed\":0,\"moves\":{json.encode(moves)}}")
+  load(tab, moves)
+  tab
+}
+
+// This is another deal, which goes all the way down.
+pub fn open_long_voyage(move_count: Size) -> BrowserTab {
+  (tab, saved) = (open_tab("/"), long_voyage.recording())
+  load(tab, saved.moves[..move_count], seed: saved.seed)
   tab
 }
 
@@ -26,6 +38,21 @@ pub fn hold(tab: BrowserTab, cluster: Int, column: Int, row: Int) {
 
 pub fn lay(tab: BrowserTab, cluster: Int, column: Int, row: Int) {
   hold(tab, cluster, column, row)
+  tab.press("enter")
+}
+
+// Aims one of the long voyage's moves, counting from 1.
+pub fn aim_long_move(tab: BrowserTab, number: Size) {
+  move = long_voyage.recording().moves[number - 1]
+  held = long_voyage.after(number - 1).cluster(move.slot, move.pose)
+  tab.press_in(css("#board"), "{move.slot + 1}")
+  if move.pose.is_flipped { tab.press("f") }
+  for _ in 0..move.pose.turns { tab.press("r") }
+  hold(tab, move.slot + 1, move.column + held.width / 2, move.row + held.height / 2)
+}
+
+pub fn play_long_move(tab: BrowserTab, number: Size) {
+  aim_long_move(tab, number)
   tab.press("enter")
 }
 

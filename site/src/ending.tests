@@ -51,6 +51,54 @@ test "building after the end doesn't raise the best score" {
   expect tab.is_visible("Your best voyage found 25 wonder.")
 }
 
+fn best_in_harbor(tab: BrowserTab) -> List<Text> {
+  tab.click("New voyage")
+  shown = tab.texts(css("dialog p")).filter(line => line.starts_with("Your best"))
+  tab.click("Stay here")
+  shown
+}
+
+test "a later voyage replaces the best score only by beating it" {
+  (best, expected) = each((24, 25), (25, 25), (26, 26))
+  tab = one_move_left()
+  tab.store(:local, "records", "\{\"deepest\":2,\"best_score\":{best}}")
+  close_the_bay(tab)
+  tab.reload()
+  expect tab.texts(css("#result")) == ["25 wonder Your best is {expected}."]
+}
+
+test "undoing the last move and finishing worse leaves the best score and the sighting" {
+  tab = one_move_left()
+  close_the_bay(tab)
+  tab.click("Keep building")
+  tab.click("Undo")
+  tab.reload()
+  expect best_in_harbor(tab) == ["Your best voyage found 25 wonder."]
+
+  // Out at sea, the mesa has one puffin. The bay's frog is gone, and its hedgehog is a puffin too.
+  lay(tab, 1, 9, 19)
+  expect tab.texts(css("#result")) == ["21 wonder Your best is 25."]
+  tab.click("Keep building")
+  expect tab.texts(css("#sighted")) == ["4 of 12"]
+}
+
+test "a higher score before the last move doesn't count" {
+  tab = open_long_voyage(38)
+  play_long_move(tab, 39)
+  expect figures(tab) == "209 7 1" and best_in_harbor(tab).is_empty()
+  play_long_move(tab, 40)
+  expect tab.texts(css("#result")) == ["208 wonder Your best is 208."]
+}
+
+test "records that another tab has only just saved aren't lowered" {
+  tab = one_move_left()
+  tab.store(:local, "records", `{"deepest":7,"best_score":208}`, is_heard: false)
+  close_the_bay(tab)
+  tab.reload()
+  expect tab.texts(css("#result")) == ["25 wonder Your best is 208."]
+  expect tab.texts(css("#sighted")) == ["8 of 12"]
+}
+
 test "a new voyage can be called off, and otherwise clears all but the field guide" {
   tab = open_game()
   close_the_bay(tab)

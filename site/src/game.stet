@@ -3,7 +3,7 @@ import json { Json }
 import storage
 import extra/undo
 import widgets/toasts
-import ./nesting { Depth }
+import ./records { Records }
 import ./voyage { Move, Voyage }
 import ./wildlife
 
@@ -12,12 +12,9 @@ const max_undos = 60
 // The map itself is never saved. It's rebuilt by the rules, so no saved text can break them.
 data Saved is Json { seed: Int, moves: List<Move> = [] }
 
-// Every opening has a lake, so its animals and those above it are known from the start.
-data Records is Json { deepest: Depth = 2, best_score: Int = 0 }
-
 var first_seed = todays_seed()
 live saved = storage.slot("voyage", Saved { seed: @first_seed }, on.outside_change: restore())
-live records = storage.slot("records", Records {})
+live records = storage.slot("records", Records())
 
 data Session { voyage: Voyage, history: undo.History<Voyage> }
 
@@ -74,11 +71,8 @@ fn update_records() {
     toasts.show("New in your field guide: the {wildlife.species_at(level).label}.", kind: :success)
   }
 
-  score = if @current.is_at_finish() { @current.score() } else { 0 }
-  @records.change(it => {
-    it.deepest = max(it.deepest, depth)
-    it.best_score = max(it.best_score, score)
-  })
+  played = @current
+  @records.change(it => it.note(played))
 }
 
 pub fn undo_move() {

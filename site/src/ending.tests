@@ -99,6 +99,17 @@ test "records that another tab has only just saved aren't lowered" {
   expect tab.texts(css("#sighted")) == ["8 of 12"]
 }
 
+test "if the records are lost, the saved voyage's animals and score still count" {
+  tab = open_long_voyage(40)
+  if each(true, false) {
+    tab.store(:local, "records", "not records")
+    tab.reload()
+  }
+
+  expect tab.texts(css("#result")) == ["208 wonder Your best is 208."]
+  expect tab.texts(css("#sighted")) == ["8 of 12"] and tab.count(css(".toast")) == 0
+}
+
 test "a new voyage can be called off, and otherwise clears all but the field guide" {
   tab = open_game()
   close_the_bay(tab)

@@ -52,7 +52,13 @@ fn replay(from: Saved) -> Session {
   replayed
 }
 
-fn restore() { @session = replay(@saved.value) }
+fn restore() {
+  @session = replay(@saved.value)
+  update_records()
+}
+
+// The records are saved apart from the voyage, so they may have been lost while it was kept.
+task catch_up { update_records() }
 
 fn save() {
   @saved.set(Saved { seed: @current.seed, moves: @current.moves })
@@ -61,18 +67,24 @@ fn save() {
 pub fn play(move: Move) {
   if not @session.play(move) { return }
   save()
+  announce_sightings()
   update_records()
   @is_ending_unread = true
 }
 
-fn update_records() {
+fn announce_sightings() {
   depth = @current.atlas.deepest().depth
   for level in @deepest_seen + 1..=depth {
     toasts.show("New in your field guide: the {wildlife.species_at(level).label}.", kind: :success)
   }
+}
 
+// This saves only if there's something new, so a tab that's just looking on seldom writes.
+fn update_records() {
   played = @current
-  @records.change(it => it.note(played))
+  var noted = copy @records.value
+  noted.note(played)
+  if noted != @records.value or @records.has_failed { @records.change(it => it.note(played)) }
 }
 
 pub fn undo_move() {

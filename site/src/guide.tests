@@ -13,6 +13,16 @@ test "an animal stays in the guide after its home has drained" {
   expect tab.is_visible("Its home is an island in a lake on an island. Each is worth 4 wonder.")
 }
 
+test "a sighting that couldn't be saved is saved with the next move" {
+  tab = open_game()
+  tab.set_storage_full(true)
+  close_the_bay(tab)
+  tab.set_storage_full(false)
+  drain_the_lake(tab)
+  tab.reload()
+  expect tab.texts(css("#sighted")) == ["4 of 12"]
+}
+
 test "a first sighting is announced once, and the guide hints at the next" {
   tab = open_game()
   expect tab.texts(css(".rumor"))

@@ -10,13 +10,14 @@ import ./wildlife
 const max_undos = 60
 
 // The map itself is never saved. It's rebuilt by the rules, so no saved text can break them.
-data Saved is Json { seed: Int, moves: List<Move> = [] }
+// `fixed_moves` is how many of the first moves have been too far back to undo, and so still are.
+data Saved is Json { seed: Int, moves: List<Move> = [], fixed_moves: Size = 0 }
 
 var first_seed = todays_seed()
 live saved = storage.slot("voyage", Saved { seed: @first_seed }, on.outside_change: restore())
 live records = storage.slot("records", Records())
 
-data Session { voyage: Voyage, history: undo.History<Voyage> }
+data Session { voyage: Voyage, history: undo.History<Voyage>, fixed_moves: Size = 0 }
 
 var session = replay(@saved.value)
 var is_ending_unread = true
@@ -37,16 +38,25 @@ fn Session.play(edit self, move: Move) -> Bool {
   before = copy @voyage
   if not @voyage.play(move) { return false }
   @history.record(before)
+  @fixed_moves = max(@fixed_moves, @voyage.moves.size - max_undos)
   true
 }
 
 fn Session.step_back(edit self) -> Bool { @history.undo(edit @voyage) }
 fn Session.step_forward(edit self) -> Bool { @history.redo(edit @voyage) }
 
+fn Session.to_saved(self) -> Saved {
+  Saved { seed: @voyage.seed, moves: @voyage.moves, fixed_moves: @fixed_moves }
+}
+
 fn replay(from: Saved) -> Session {
   var replayed = Session { voyage: Voyage(from.seed), history: undo.History<Voyage>.new(max_undos) }
-  for move in from.moves {
+  for i, move in from.moves {
     if not replayed.play(move) { break }
+    if i < from.fixed_moves {
+      replayed.history.clear()
+      replayed.fixed_moves = i + 1
+    }
   }
 
   replayed
@@ -60,9 +70,7 @@ fn restore() {
 // The records are saved apart from the voyage, so they may have been lost while it was kept.
 task catch_up { update_records() }
 
-fn save() {
-  @saved.set(Saved { seed: @current.seed, moves: @current.moves })
-}
+fn save() { @saved.set(@session.to_saved()) }
 
 pub fn play(move: Move) {
   if not @session.play(move) { return }

@@ -42,6 +42,13 @@ pub view FamilyTree() {
   live ids = @atlas.places.map(place => "{place.title.id}")
   live parents = @atlas.places.filter_map(place => place.parent.map(region => @ids[region]))
 
+  // An undo or a new voyage frees ids for other places, which mustn't start out closed.
+  task forget_closed {
+    restart on game.current.moves, game.current.seed
+
+    @closed = if game.current.moves.is_empty() { [] } else { @closed.filter(id => @ids.has(id)) }
+  }
+
   <h2>"Family tree " <small id="tally">{news.tally(@atlas)}</small></h2>
   <tree_view.Tree
     class="family"

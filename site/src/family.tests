@@ -1,6 +1,8 @@
 import test_tabs { BrowserTab, css }
 import ./wildlife { Species }
-import ./playing { close_the_bay, drain_the_lake, open_game, open_long_voyage, play_long_move }
+import ./playing {
+  close_the_bay, drain_the_lake, load, open_game, open_long_voyage, play_long_move,
+}
 
 with test_tabs
 
@@ -42,6 +44,25 @@ test "a branch that's been closed stays closed as the map changes" {
   tab.press("left")
   close_the_bay(tab)
   expect generation(tab, 2) == ["Loch Willowness 2"]
+}
+
+test "a new voyage's branches are all open" {
+  tab = open_game()
+  pick(tab, each("The Sea", "Isle of Amberford 1"))
+  tab.press("left")
+  load(tab, [], seed: 8)
+  expect generation(tab, 2).size == 1
+}
+
+test "a place that's made after an undo is open, whatever was closed before" {
+  tab = open_game()
+  close_the_bay(tab)
+  pick(tab, "Loch Willowness 2")
+  tab.press("left")
+  expect generation(tab, 3).is_empty()
+  tab.click("Undo")
+  close_the_bay(tab)
+  expect generation(tab, 3) == ["Cinderhaven Island 4"]
 }
 
 // Each row is indented by its level.

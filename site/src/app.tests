@@ -1,5 +1,5 @@
 import test_tabs { css }
-import ./playing { close_the_bay, hold, open_game }
+import ./playing { close_the_bay, hold, open_game, open_long_voyage }
 
 with test_tabs
 
@@ -25,6 +25,12 @@ test "the map and the hand are on the screen together, from a phone to a desktop
   for box in tab.bounding_boxes(css("#board, .lookout, .helm")) {
     expect box.y >= 0.0 and box.y + box.height <= F64(height)
   }
+}
+
+test "the largest figures and the deepest tree fit a phone" {
+  tab = open_long_voyage(160)
+  tab.resize(360, 700)
+  expect not tab.overflows_horizontally(css("html"))
 }
 
 test "the page survives being poked at random" {

@@ -1,8 +1,8 @@
-import test_tabs { css, open_tab, wait }
+import test_tabs { css, open_blank_tab, open_tab, wait }
 import ./cluster { Pose }
 import ./long_voyage { Recording }
 import ./playing {
-  close_the_bay, drain_the_lake, figures, open_game, open_long_voyage, play_long_move,
+  close_the_bay, drain_the_lake, figures, lay, open_game, open_long_voyage, play_long_move,
 }
 
 with test_tabs
@@ -74,6 +74,32 @@ test "newcomers share a deal on one day, and get another the next" {
   expect open_tab("/", browser: "second").screen() == today
   wait(24h)
   expect open_tab("/", browser: "third").screen() != today
+}
+
+// The tests' clock starts just after 09:00 UTC on 1 March 2027, which is day 20,878.
+test "the deal changes at the player's own midnight" {
+  (zone, hours, day) = each(
+    ("Pacific/Honolulu", 0, 20_877),
+    ("Pacific/Honolulu", 1, 20_878),
+    ("Pacific/Kiritimati", 0, 20_878),
+    ("Pacific/Kiritimati", 1, 20_879),
+  )
+  tab = open_blank_tab()
+  tab.set_time_zone(zone)
+  tab.visit("/")
+  wait(1h * hours)
+  tab.click("New voyage")
+  tab.click("Today's deal")
+  expect json.decode<Recording>(tab.stored(:local, "voyage") else "").seed == day
+}
+
+test "a voyage that's under way keeps its deal overnight" {
+  tab = open_tab("/")
+  lay(tab, 1, 11, 11)
+  before = tab.texts(css("[role=treeitem], .hand button, .figures dd"))
+  wait(24h)
+  tab.reload()
+  expect tab.texts(css("[role=treeitem], .hand button, .figures dd")) == before
 }
 
 type Run = Int where 1 <= it <= 70

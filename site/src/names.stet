@@ -47,3 +47,12 @@ test "no name is given twice, even once the words run out" (seed: Int, depth: De
   given = List.filled_by(1400, serial => make_up(seed, serial, depth))
   expect Set.of(given).size == given.size
 }
+
+test "no name is given twice across depths either" (seed: Int) {
+  var owners = Map<Text, Int>()
+  for serial in 0..700 {
+    for depth in 1..=nesting.max_depth {
+      expect owners.get_or_insert(make_up(seed, serial, depth), serial) == serial
+    }
+  }
+}

@@ -36,3 +36,16 @@ test "wherever a cluster is aimed, it fits" (seed: Int, square: Square, slot: Sl
   game = Voyage(seed)
   expect game.patches(game.move_toward(square, slot, pose)) is not none
 }
+
+test "every shape, in every pose, can be aimed right into each corner" {
+  var game = Voyage(0)
+  pose = Pose { turns: each(0, 1, 2, 3), is_flipped: each(false, true) }
+  for shape in Shape.all {
+    game.hand[0] = shape
+    for (column, row) in [(0, 0), (22, 0), (0, 22), (22, 22)] {
+      covered = game.patches(game.move_toward(at(column, row), 0, pose)) else []
+      expect covered.any(patch => grid.column_of(patch.square) == column.clamp(1, 21))
+      expect covered.any(patch => grid.row_of(patch.square) == row.clamp(1, 21))
+    }
+  }
+}

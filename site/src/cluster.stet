@@ -91,6 +91,9 @@ pub fn Cluster.patches_at(self, column: Int, row: Int) -> List<Patch>? {
   claim (result is not none) == @fits_at(column, row)
   claim if result is some(patches) { @covers(patches, column, row) }
 
+  // The column and the row may come from saved text, and so be anything.
+  claim never panics
+
   var patches = List<Patch>()
   for tile in @tiles {
     square = try grid.square_at(try column.checked_add(tile.column), try row.checked_add(tile.row))

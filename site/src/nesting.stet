@@ -49,6 +49,8 @@ pub spec fn ancestor_count(regions: Regions, region: Size) -> Int {
 pub fn depth_of(regions: Regions, region: Size) -> Depth {
   require region < regions.count()
   claim result == ancestor_count(regions, region)
+  claim terminates
+  decreases region
 
   if parent_of(regions, region) is some(parent) { 1 + depth_of(regions, parent) } else { 0 }
 }

@@ -42,6 +42,7 @@ spec fn leads_back(map: Grid, marks: [Mark], square: Square) -> Bool {
 
 pub fn Regions.new(map: Grid) -> Regions {
   claim result.grid == map
+  claim terminates
 
   var marks = List.filled(square_count, unmarked), firsts = List<Square>()
   for next in 0..square_count {
@@ -54,6 +55,8 @@ pub fn Regions.new(map: Grid) -> Regions {
 
   Regions { grid: map, firsts, marks }
 }
+
+spec fn unmarked_count(marks: [Mark]) -> Int { marks.count(mark => mark.region < 0) }
 
 // Marks all that can be reached from `first` as a new region.
 fn flood(map: Grid, first: Square, region: Size, edit marks: List<Mark>) {
@@ -79,6 +82,7 @@ fn flood(map: Grid, first: Square, region: Size, edit marks: List<Mark>) {
   marks[first] = Mark { region, came_from: first, steps: 0 }
   var waiting: List<Square> = [first]
   while waiting.pop() is some(here) {
+    decreases (unmarked_count(marks), waiting.size)
     invariant every square in waiting { marks[square].region == region }
 
     invariant every square in 0..square_count {
@@ -107,9 +111,20 @@ fn spread(map: Grid, here: Square, edit marks: List<Mark>) -> List<Square> {
     }
   }
 
+  claim unmarked_count(marks) <= unmarked_count(old marks) - min(1, result.size)
+
   reached = map.joined_to(here).filter(other => marks[other].region < 0)
   mark = Mark { region: marks[here].region, came_from: here, steps: marks[here].steps + 1 }
-  for square in reached { marks[square] = mark }
+  for i, square in reached {
+    invariant if i == 0 {
+      marks == old marks
+    } else {
+      unmarked_count(marks) < unmarked_count(old marks)
+    }
+
+    marks[square] = mark
+  }
+
   reached
 }
 

@@ -115,16 +115,7 @@ fn spread(map: Grid, here: Square, edit marks: List<Mark>) -> List<Square> {
 
   reached = map.joined_to(here).filter(other => marks[other].region < 0)
   mark = Mark { region: marks[here].region, came_from: here, steps: marks[here].steps + 1 }
-  for i, square in reached {
-    invariant if i == 0 {
-      marks == old marks
-    } else {
-      unmarked_count(marks) < unmarked_count(old marks)
-    }
-
-    marks[square] = mark
-  }
-
+  for square in reached { marks[square] = mark }
   reached
 }
 

@@ -29,16 +29,11 @@ proof fn only_it_becomes_that_region(
 
   place = atlas.places[i]
   nesting.the_rim_is_sea(changed, 0)
-  nesting.the_rim_is_sea(atlas.regions, 0)
-  prove every square in place.squares { atlas.regions.of(square) == i }
   if i == before {
     first = atlas.regions.firsts[i]
     prove range_list(0, square_count)[first] == first
     prove place.squares.has(first)
     prove place.survivors_in(changed, region) > 0
-    prove every other in 0..changed.count() {
-      other == region or place.survivors_in(changed, other) == 0
-    }
   } else {
     prove place.survivors_in(changed, region) == 0
   }

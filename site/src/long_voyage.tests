@@ -7,6 +7,7 @@ import json { Json }
 import ./atlas { Atlas }
 import ./cluster { Pose }
 import ./deck { Shape }
+import ./names { make_up }
 import ./sketches { at }
 import ./voyage { Move, Voyage }
 
@@ -148,4 +149,24 @@ test "each seed's opening lies the same way round as it always has" {
   (column, row) =
     [(18, 4), (18, 18), (3, 18), (4, 3), (3, 4), (18, 3), (18, 18), (4, 18)][(seed + 8) % 8]
   expect Voyage(seed).atlas.deepest().squares[0] == at(column, row)
+}
+
+// The long voyage builds from the inside out, so its deepest places were named near the sea.
+test "each depth's three styles of name are as they always have been" {
+  seed = recording().seed
+  rows = List.filled_by(11, i => [1, 3, 5].map(id => make_up(seed, id, i + 1)).join(", "))
+  expect rows.join("\n") == """
+    Corriecombe Holm, Alderhaven Island, Isle of Tansyness
+    Corriecombe Water, Lake Alderhaven, Loch Tansyness
+    Corriecombe Cay, Alderhaven Eyot, Tansyness Garden
+    Corriecombe Pool, Alderhaven Tarn, Tansyness Mere
+    Corriecombe Perch, Alderhaven Folly, Tansyness Knoll
+    Corriecombe Glimmer, Alderhaven Mirror, Tansyness Well
+    Corriecombe Rumor, Alderhaven Riddle, Tansyness Secret
+    Corriecombe Hush, Eye of Alderhaven, Tansyness Inkwell
+    Corriecombe Echo, Alderhaven Mirage, Ghost of Tansyness
+    Dream of Corriecombe, Alderhaven Night, Tansyness Abyss
+    World of Corriecombe, Heart of Alderhaven, Last Tansyness
+    """
+  expect make_up(seed, 652, 1) == "Isle of Corriecombe 2"
 }

@@ -3,10 +3,9 @@ import ./grid { Grid, Patch, Square, square_count }
 import ./names
 import ./nesting { Depth, sea }
 import ./place { Place, Title, keeper }
+import ./regions { Regions }
 
 part proofs/atlas
-
-import ./regions { Regions }
 
 pub type Atlas {
   pub readonly regions: Regions,

@@ -25,7 +25,8 @@ Your score, called wonder, is what all the animals on the map are worth. A place
 animal and gains one each move. Every six squares make room for one more, up to four. The score is
 recorded after 40 moves, and then you may keep building. Everyone's deal is the same on the same
 date, unless they ask for a random one. The voyage, the field guide and your best score are kept in
-the browser. You can undo the last 60 moves, which doesn't undo a sighting or a best score.
+the browser. You can undo the last 60 moves, and reloading doesn't let you go further back. An undo
+doesn't take back a sighting or a best score.
 
 ## The rules that it keeps
 
@@ -47,28 +48,49 @@ The brief leaves these cases open, and this is how they were decided:
 These hold for every map that can be made.
 
 - **Joining.** Each place is all land or all water, is in one piece by rule 1, and joins nothing
-  outside itself (grid.stet, regions.stet).
+  outside itself. Edges and corners there are those of the rows and columns that you see. Dividing a
+  map into places always comes to an end (grid.stet, regions.stet).
 - **Parents.** The rim is always sea. Every other place has one parent of the opposite terrain, and
   its line of parents ends at the sea. Every shore is between a parent and its child, and any journey
   from a place to the rim, by steps across edges, passes through its parent (nesting.stet).
 - **Names.** Where places merge, the name that's kept is the sea's, or else that of the largest, and
-  among those of the oldest. A split place's name goes with a largest piece. No name passes to two
-  places or to an unrelated one (place.stet, atlas.stet).
+  among those of the oldest. Of places named in one move, the first in reading order is the older. A
+  split place's name goes with its largest piece, or the first of equal ones. A place whose squares
+  are unchanged is never renamed, and no name passes to two places or to an unrelated one. Making up
+  the names is only tested (place.stet, atlas.stet).
+- **Moves.** A move is refused just when part of its cluster would be on the rim or beyond it, and
+  then nothing changes. Otherwise its preview is the old map with the held cluster on it, turned and
+  flipped as asked, and every other square is left alone. Playing it makes that map, and replaces
+  just that cluster with the next of the deal. Reading a shape from its sketch, the deal's order and
+  aiming are only tested (cluster.stet, voyage.stet).
+- **Forecast and log.** A move's news has every place that it forms, merges away, wipes out or moves
+  to another depth, and no other. It's marked harmful just when a place would be wiped out or brought
+  nearer to the sea, and the log gains just what was forecast. Its wording and order, and where it
+  says that a new place is, are only tested (news.stet, voyage.stet).
 - **Wildlife.** Nothing is deeper than 11, and each depth's species is worth more than those of the
-  depths before it. A place has from one to four animals (nesting.stet, wildlife.stet).
-- **Moves.** A turn changes just the squares that it's given, a move makes the map that its preview
-  worked out, and a move that's refused changes nothing (atlas.stet, voyage.stet).
+  depths before it. Herds grow from one to four as Playing says, and wonder is what they're all worth.
+  The census counts every animal outside the sea, and accounts for all of the wonder. The points for
+  each species are only tested (nesting.stet, wildlife.stet).
+- **Records.** Recording a voyage never lowers the best score or takes back a sighting. It sights the
+  animals down to the map's deepest place, and takes the score only if that's higher and just 40 moves
+  have been made. That the page records each move, and saves the result, is only tested (records.stet).
 
-The proofs are about calls that return. They don't show that the code never panics or always ends.
+The proofs are about calls that return. They don't show that a whole move never panics or always ends.
+Saved text is checked at run time: what can't be read is set aside, and a voyage is replayed up to its
+first impossible move.
 
 ## What's only tested
 
-- Turning, flipping and fitting a cluster, and so which squares it covers. The deal.
-- That made-up names differ from each other, and the tie between equal pieces.
-- How herds grow, the score, the forecast and the log.
+- The shapes, the openings and the deal, which changes at the player's own midnight.
+- That a cluster fits wherever it's aimed, and that made-up names differ from each other.
+- Undo, redo and the limit of 60. They're compared with a plain list of voyages, across reloads.
+- That a saved voyage comes back the same. One of 161 moves, which plays every shape in all eight
+  poses, is held to its map, names and wonder after each move. **If long_voyage.tests fails, the change
+  would rewrite the maps that people have saved.**
 - That the smoothed shores show each square as the right place.
-- All that the page shows and does: mouse, touch and keys, the tree, the guide, saving, undo, two
-  tabs at once, and the layout at five sizes.
+- All that the page shows and does: mouse, touch and keys, the tree, the guide, saving, two tabs at
+  once, and the layout at five sizes. The census is read back at depth 7, and the score, the tree, the
+  guide and the animals at depth 11.
 
 Depths are also compared with a separate model, which counts the shores between a square and the sea.
 
@@ -78,7 +100,7 @@ It's all in site/src.
 
 | | |
 |-|-|
-| Rules, with no vars or views | grid, cluster, regions, nesting, place, names, atlas, wildlife, news, deck, voyage |
+| Rules, with no vars or views | grid, cluster, regions, nesting, place, names, atlas, wildlife, news, deck, voyage, records |
 | Geometry | shoreline, scenery |
 | State | game, aim, splash |
 | Views | app, board, chart, life, animals, hand, status, family, logbook, guide, help, harbor, ending |

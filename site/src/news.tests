@@ -53,6 +53,20 @@ test "a merger at one depth is no setback, but being washed away is" {
   expect between(before, after).map(it => it.is_setback()) == [true, false, false]
 }
 
+test "a fjord that dams a lake and drains its smaller end is a setback" {
+  before = Atlas(1).after(patches("############# #~~~~~~~~~~~# #############", 1, 2))
+  after = before.after(patches("#... #~~~ #...", 8, 1))
+  expect reports(before, after) == ["Part of #2 drains into the sea."]
+  expect between(before, after).all(it => it.is_setback())
+}
+
+test "a piece of an island that's cut off and joined to the shore is a setback" {
+  before = Atlas(1).after(patches("########## #~~~~~~~~# #~######~# #~~~~~~~~# ##########"))
+  after = before.after(patches("~.#", 7, 3))
+  expect reports(before, after) == ["Part of #3 joins #1."]
+  expect between(before, after).all(it => it.is_setback())
+}
+
 expect pedigree(2) == "a lake on an island"
 expect pedigree(3) == "an island in a lake on an island"
 expect pedigree(4) == "a lake on an island in a lake on an island"

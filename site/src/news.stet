@@ -43,9 +43,17 @@ spec fn is_fate(change: Change, was: Place, after: Atlas) -> Bool {
   }
 }
 
-// It's been wiped out, or what it has become is nearer to the sea.
+// Some of its squares are now in this region, which is nearer to the sea than it was.
+spec fn falls_into(was: Place, after: Atlas, region: Size) -> Bool {
+  require region < after.places.size
+
+  after.places[region].depth < was.depth and was.survivors_in(after.regions, region) > 0
+}
+
+// It's been wiped out, or any piece of it is nearer to the sea, whichever piece has its name.
 pub spec fn is_set_back(was: Place, after: Atlas) -> Bool {
-  if was.heir(after.regions) is some(heir) { after.places[heir].depth < was.depth } else { true }
+  was.heir(after.regions) is none
+    or any region in 0..after.places.size { falls_into(was, after, region) }
 }
 
 spec fn has_happened(item: Event, before: Atlas, after: Atlas) -> Bool {

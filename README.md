@@ -64,9 +64,10 @@ These hold for every map that can be made.
   just that cluster with the next of the deal. Reading a shape from its sketch, the deal's order and
   aiming are only tested (cluster.stet, voyage.stet).
 - **Forecast and log.** A move's news has every place that it forms, merges away, wipes out or moves
-  to another depth, and no other. It's marked harmful just when a place would be wiped out or brought
-  nearer to the sea, and the log gains just what was forecast. Its wording and order, and where it
-  says that a new place is, are only tested (news.stet, voyage.stet).
+  to another depth, every one that loses a piece to a shallower place, and no other. It's marked harmful
+  just when a place would be wiped out, or any piece of one brought nearer to the sea. The log gains
+  just what was forecast. Its wording and order, and where it says that a new place is, are only tested
+  (news.stet, voyage.stet).
 - **Wildlife.** Nothing is deeper than 11, and each depth's species is worth more than those of the
   depths before it. Herds grow from one to four as Playing says, and wonder is what they're all worth.
   The census counts every animal outside the sea, and accounts for all of the wonder. The points for

@@ -39,7 +39,7 @@ pub view Board() {
 
 // The held cluster, over the places that it would make and those that it would set back.
 view Ghost(outcome: Outcome) {
-  for item in outcome.events {
+  for i, item in outcome.events key i {
     if item.is_birth() {
       <path class="promised" d={shoreline.footprint(outcome.atlas, item.id)}/>
     } else if item.is_setback() {

@@ -11,7 +11,9 @@ pub view Logbook() {
     <ol class="log" tabindex="0" aria-label="Ship's log">
       for entry in game.current.log.reversed() {
         <li value={entry.move_number}>
-          for item in entry.events { <p class.setback={item.is_setback()}>{item.report()}</p> }
+          for i, item in entry.events key i {
+            <p class.setback={item.is_setback()}>{item.report()}</p>
+          }
         </li>
       }
     </ol>

@@ -8,10 +8,11 @@ pub type Change =
   | formed(inside: Text)
   | merged(into: Text, depth: Depth)
   | moved(depth: Depth)
+  | partly_lost(into: Text)
   | wiped_out
 
-// The depth is what it was before the turn, unless the place is new.
-pub data Event { key id: Size, name: Text, terrain: Terrain, depth: Depth, change: Change }
+// The id is the place's. The depth is what it was before the turn, unless the place is new.
+pub data Event { id: Size, name: Text, terrain: Terrain, depth: Depth, change: Change }
 
 fn event(place: Place, take change: Change) -> Event {
   Event {
@@ -39,7 +40,7 @@ spec fn is_fate(change: Change, was: Place, after: Atlas) -> Bool {
     :merged(into, depth) =>
       heir.title.id != was.title.id and into == heir.mention() and depth == heir.depth
     :moved(depth) => heir.title.id == was.title.id and depth == heir.depth and depth != was.depth
-    :formed(_) | :wiped_out => false
+    :formed(_) | :partly_lost(_) | :wiped_out => false
   }
 }
 
@@ -56,11 +57,23 @@ pub spec fn is_set_back(was: Place, after: Atlas) -> Bool {
     or any region in 0..after.places.size { falls_into(was, after, region) }
 }
 
+spec fn stays_as_deep(was: Place, after: Atlas) -> Bool {
+  was.heir(after.regions) is some(heir) and after.places[heir].depth >= was.depth
+}
+
+spec fn is_partly_lost(was: Place, after: Atlas, into: Str) -> Bool {
+  stays_as_deep(was, after) and any region, place in after.places {
+    falls_into(was, after, region) and into == place.mention()
+  }
+}
+
 spec fn has_happened(item: Event, before: Atlas, after: Atlas) -> Bool {
-  if item.change is :formed(_) {
-    any place in after.places { is_about(item, place) and is_new(place, before) }
-  } else {
-    any was in before.places { is_about(item, was) and is_fate(item.change, was, after) }
+  match item.change {
+    :formed(_) => any place in after.places { is_about(item, place) and is_new(place, before) }
+    :partly_lost(into) => any was in before.places {
+      is_about(item, was) and is_partly_lost(was, after, into)
+    }
+    else => any was in before.places { is_about(item, was) and is_fate(item.change, was, after) }
   }
 }
 
@@ -87,6 +100,22 @@ pub fn between(before: Atlas, after: Atlas) -> List<Event> {
       or any item in result { is_about(item, was) and is_fate(item.change, was, after) }
   }
 
+  // So is each that's set back, even if its largest piece isn't.
+  claim every was in before.places {
+    if is_set_back(was, after) {
+      any item in result { is_about(item, was) and item.is_setback() }
+    }
+  }
+
+  // There are no false alarms.
+  claim every item in result {
+    if item.is_setback() {
+      any was in before.places { is_set_back(was, after) }
+    }
+  } by {
+    a_true_setback_sets_a_place_back(item, before, after)
+  }
+
   var events = List<Event>()
   for place in after.places {
     if before.find(place.title.id) is none and after.parent_of(place) is some(parent) {
@@ -96,9 +125,17 @@ pub fn between(before: Atlas, after: Atlas) -> List<Event> {
 
   for place in before.places {
     if fate_of(place, after) is some(change) { events.push(event(place, change)) }
+    if piece_lost_to(place, after) is some(into) { events.push(event(place, :partly_lost(into))) }
   }
 
   events.sorted_by(it => not it.is_setback())
+}
+
+proof fn a_true_setback_sets_a_place_back(item: Event, before: Atlas, after: Atlas) {
+  require has_happened(item, before, after)
+  claim if item.is_setback() {
+    any was in before.places { is_set_back(was, after) }
+  }
 }
 
 fn fate_of(place: Place, after: Atlas) -> Change? {
@@ -113,13 +150,28 @@ fn fate_of(place: Place, after: Atlas) -> Change? {
   if heir.depth != place.depth { :moved(heir.depth) } else { none }
 }
 
+// Names the shallower place that a piece of this one goes to, unless the rest is set back as well.
+fn piece_lost_to(place: Place, after: Atlas) -> Text? {
+  claim (result is not none) == (is_set_back(place, after) and stays_as_deep(place, after))
+  claim if result is some(into) { is_partly_lost(place, after, into) }
+
+  if after.places[try place.heir(after.regions)].depth < place.depth { return none }
+  for region, other in after.places {
+    if other.depth < place.depth and place.survivors_in(after.regions, region) > 0 {
+      return other.mention()
+    }
+  }
+
+  none
+}
+
 pub fn Event.is_birth(self) -> Bool { @change is :formed(_) }
 
 pub fn Event.is_setback(self) -> Bool {
   match @change {
     :formed(_) => false
     :merged(_, depth) | :moved(depth) => depth < @depth
-    :wiped_out => true
+    :partly_lost(_) | :wiped_out => true
   }
 }
 
@@ -131,6 +183,8 @@ pub fn Event.report(self) -> Text {
     (:merged(into, _), _) => "{@name} becomes part of {into}."
     (:moved(depth), _) if @is_setback() => "{@name} falls back to depth {depth}."
     (:moved(depth), _) => "{@name} reaches depth {depth}."
+    (:partly_lost(into), :water) => "Part of {@name} drains into {into}."
+    (:partly_lost(into), :land) => "Part of {@name} joins {into}."
     (:wiped_out, :water) => "{@name} is filled in."
     (:wiped_out, :land) => "{@name} is washed away."
   }

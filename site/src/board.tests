@@ -1,7 +1,9 @@
 import test_tabs { BrowserTab, css }
+import ./cluster { Pose }
 import ./playing {
   aim_long_move, close_the_bay, figures, hold, lookout, open_game, open_long_voyage,
 }
+import ./voyage { Move }
 
 with test_tabs
 
@@ -57,6 +59,14 @@ test "a channel at depth 11 costs just what was foretold" {
   expect tab.texts(css("#gain")) == ["−1,571"] and tab.count(css(".threatened")) == 10
   tab.press("enter")
   expect figures(tab) == "203 7 ∞"
+}
+
+test "a move that only crowds an animal out says so" {
+  mesa = Move { slot: 0, pose: Pose {}, column: 11, row: 14 }
+  tab = open_game([mesa] + List.filled(3, Move { ..mesa, column: 17, row: 17 }))
+  hold(tab, 3, 18, 3)
+  expect tab.texts(css("#gain")) == ["−1"]
+  expect lookout(tab) == "No ring closes, and 1 animal loses its home."
 }
 
 test "turning and flipping move the held cluster's squares" {

@@ -1,4 +1,8 @@
-import ./sketches { patches }
+import random
+import ./cluster { Pose }
+import ./sketches { at, patches }
+import ./voyage { Voyage }
+import ./wildlife
 
 const five_deep = """
   #########
@@ -65,6 +69,34 @@ test "a piece of an island that's cut off and joined to the shore is a setback" 
   after = before.after(patches("~.#", 7, 3))
   expect reports(before, after) == ["Part of #3 joins #1."]
   expect between(before, after).all(it => it.is_setback())
+}
+
+// The maps before and after each of forty moves, which crowd round the middle island.
+fn random_turns(seed: Int) -> List<(Atlas, Atlas)> {
+  var rng = random.new(seed), game = Voyage(seed), turns = List<(Atlas, Atlas)>()
+  for _ in 0..40 {
+    before = copy game.atlas
+    square = at(rng.between(6, 16), rng.between(6, 16))
+    expect game.play(game.move_toward(square, rng.below(3), Pose { turns: rng.below(4) }))
+    turns.push((before, game.atlas))
+  }
+
+  turns
+}
+
+fn herd_of(atlas: Atlas, id: Size) -> Int {
+  if atlas.find(id) is some(place) { wildlife.herd_size(place, atlas.turn) } else { 0 }
+}
+
+test "the forecast says that nothing is lost just when there's no news and no herd shrinks" (
+  seed: Int,
+) {
+  for (before, after) in random_turns(seed) {
+    events = between(before, after)
+    keeps_herds =
+      before.places.all(it => herd_of(after, it.title.id) >= herd_of(before, it.title.id))
+    expect forecast(events).contains("nothing is lost") == (events.is_empty() and keeps_herds)
+  }
 }
 
 expect pedigree(2) == "a lake on an island"

@@ -3,6 +3,7 @@ import ./atlas { Atlas }
 import ./grid { Terrain }
 import ./nesting { Depth }
 import ./place { Place }
+import ./wildlife
 
 pub type Change =
   | formed(inside: Text)
@@ -197,12 +198,27 @@ fn Event.prediction(self) -> Text {
 }
 
 // Sums up a turn that hasn't been taken yet, in a line.
-pub fn forecast(events: [Event]) -> Text {
-  if events.is_empty() { return "No ring closes, and nothing is lost." }
+pub fn forecast(before: Atlas, after: Atlas) -> Text {
+  events = between(before, after)
+  if events.is_empty() { return quiet_forecast(before, after) }
   shown = min(events.size, 2)
   told = events[..shown].map(it => it.prediction()).join(" ")
   if shown == events.size { return told }
   "{told} And {(events.size - shown).with_noun("more change", "more changes")}."
+}
+
+// Every place carries on, but one that shrinks may no longer have room for its herd.
+fn quiet_forecast(before: Atlas, after: Atlas) -> Text {
+  homeless = before.places.sum(was => {
+    place = after.find(was.title.id) else panic("a lost name is news")
+    max(0, wildlife.herd_size(was, before.turn) - wildlife.room_in(place))
+  })
+
+  match homeless {
+    0 => "No ring closes, and nothing is lost."
+    1 => "No ring closes, and 1 animal loses its home."
+    else => "No ring closes, and {homeless} animals lose their homes."
+  }
 }
 
 // Says what a place is as a map lover would, as in "an island in a lake on an island".

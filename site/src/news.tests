@@ -32,7 +32,7 @@ test "closing a ring forms a lake, and deepens what's inside" {
   after = before.after(patches("..#"))
   expect reports(before, after) == ["#3 forms on #1.", "#2 reaches depth 3."]
   expect not between(before, after).any(it => it.is_setback())
-  expect without_names(forecast(between(before, after)), after.places)
+  expect without_names(forecast(before, after), after.places)
     == "A new lake forms on #1. #2 reaches depth 3."
 }
 
@@ -46,7 +46,7 @@ test "one channel drains several levels into the sea" {
     "#5 falls back to depth 1.",
   ]
   expect between(before, after).all(it => it.is_setback())
-  expect forecast(between(before, after)).ends_with("depth 1. And 2 more changes.")
+  expect forecast(before, after).ends_with("depth 1. And 2 more changes.")
 }
 
 test "a merger at one depth is no setback, but being washed away is" {
@@ -71,6 +71,13 @@ test "a piece of an island that's cut off and joined to the shore is a setback" 
   expect between(before, after).all(it => it.is_setback())
 }
 
+test "the forecast counts the animals that are crowded out, though another herd grows" {
+  row = "#".repeat(18)
+  before = Atlas(1).after(patches(row)).after([]).after([]).after(patches(row, 1, 3))
+  after = before.after(patches("~~~~~~~"))
+  expect forecast(before, after) == "No ring closes, and 2 animals lose their homes."
+}
+
 // The maps before and after each of forty moves, which crowd round the middle island.
 fn random_turns(seed: Int) -> List<(Atlas, Atlas)> {
   var rng = random.new(seed), game = Voyage(seed), turns = List<(Atlas, Atlas)>()
@@ -92,10 +99,10 @@ test "the forecast says that nothing is lost just when there's no news and no he
   seed: Int,
 ) {
   for (before, after) in random_turns(seed) {
-    events = between(before, after)
+    is_quiet = between(before, after).is_empty()
     keeps_herds =
       before.places.all(it => herd_of(after, it.title.id) >= herd_of(before, it.title.id))
-    expect forecast(events).contains("nothing is lost") == (events.is_empty() and keeps_herds)
+    expect forecast(before, after).contains("nothing is lost") == (is_quiet and keeps_herds)
   }
 }
 

@@ -78,6 +78,11 @@ test "the forecast counts the animals that are crowded out, though another herd 
   expect forecast(before, after) == "No ring closes, and 2 animals lose their homes."
 }
 
+test "a pond in the open sea is forecast without a name for its island" {
+  expect forecast(Atlas(1), Atlas(1).after(patches(".#. #~# .#.")))
+    == "A new island rises in the sea. A new lake forms on a new island."
+}
+
 // The maps before and after each of forty moves, which crowd round the middle island.
 fn random_turns(seed: Int) -> List<(Atlas, Atlas)> {
   var rng = random.new(seed), game = Voyage(seed), turns = List<(Atlas, Atlas)>()

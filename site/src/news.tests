@@ -111,6 +111,15 @@ test "the forecast says that nothing is lost just when there's no news and no he
   }
 }
 
+test "a forecast names only places that are already on the map" (seed: Int) {
+  for (before, after) in random_turns(seed) {
+    line = forecast(before, after)
+    for place in after.places {
+      if line.contains(place.title.name) { expect before.find(place.title.id) is not none }
+    }
+  }
+}
+
 expect pedigree(2) == "a lake on an island"
 expect pedigree(3) == "an island in a lake on an island"
 expect pedigree(4) == "a lake on an island in a lake on an island"

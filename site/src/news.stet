@@ -191,10 +191,32 @@ pub fn Event.report(self) -> Text {
   }
 }
 
+table noun(terrain: Terrain) -> Str {
+  :water => "lake"
+  :land  => "island"
+}
+
 // A place isn't named until it's really there.
-fn Event.prediction(self) -> Text {
-  if not @is_birth() { return @report() }
-  Event { ..self, name: if @terrain == :water { "A new lake" } else { "A new island" } }.report()
+fn Event.prediction(self, births: [Event]) -> Text {
+  change: Change = match @change {
+    :formed(parent) => :formed(foretold(parent, births))
+    :partly_lost(into) => :partly_lost(foretold(into, births))
+    :merged(_, _) | :moved(_) | :wiped_out => @change
+  }
+
+  Event {
+    ..self,
+    name: if @is_birth() { "A new {noun(@terrain)}" } else { @name },
+    change,
+  }.report()
+}
+
+fn foretold(name: Str, births: [Event]) -> Text {
+  if births.first_where(it => it.name == name) is some(birth) {
+    "a new {noun(birth.terrain)}"
+  } else {
+    name
+  }
 }
 
 // Sums up a turn that hasn't been taken yet, in a line.
@@ -202,7 +224,8 @@ pub fn forecast(before: Atlas, after: Atlas) -> Text {
   events = between(before, after)
   if events.is_empty() { return quiet_forecast(before, after) }
   shown = min(events.size, 2)
-  told = events[..shown].map(it => it.prediction()).join(" ")
+  births = events.filter(it => it.is_birth())
+  told = events[..shown].map(it => it.prediction(births)).join(" ")
   if shown == events.size { return told }
   "{told} And {(events.size - shown).with_noun("more change", "more changes")}."
 }

@@ -60,6 +60,26 @@ test "two tabs take turns at one voyage" {
   expect figures(second) == "17 3 39"
 }
 
+test "Undo in a tab that has fallen behind doesn't erase the moves that it missed" {
+  tab = open_long_voyage(3)
+  tab.store(:local, "voyage", json.encode(long_voyage.recording()), is_heard: false)
+  tab.click("Undo")
+  tab.reload()
+  expect figures(tab) == "203 7 ∞"
+}
+
+test "a tab that once failed to save doesn't erase what another has saved since" {
+  first = open_game()
+  second = open_tab("/")
+  first.set_storage_full(true)
+  lay(first, 1, 11, 11)
+  first.set_storage_full(false)
+  close_the_bay(second)
+  drain_the_lake(second)
+  lay(first, 1, 11, 11)
+  expect figures(second) == "15 2 38"
+}
+
 test "a saved voyage is replayed up to its first impossible move" {
   mesa = Move { slot: 0, pose: Pose {}, column: 11, row: 14 }
   tab = open_game([mesa, Move { ..mesa, column: 0 }, mesa])

@@ -80,6 +80,39 @@ test "a tab that once failed to save doesn't erase what another has saved since"
   expect figures(second) == "15 2 38"
 }
 
+type Deed = lay | undo | redo | sail
+
+test "whatever a tab does after missing some moves, it keeps them and catches up" {
+  set_time_limit(120s)
+  deed = each(Deed.lay, Deed.undo, Deed.redo, Deed.sail)
+  tab = open_long_voyage(3)
+  tab.click("Undo")
+
+  // What it missed is more of the same voyage, or a shorter one from another deal.
+  long = long_voyage.recording()
+  (missed, shown) = each(
+    (Recording { ..long, moves: long.moves[..39] }, "209 7 1"),
+    (
+      Recording { seed: 0, moves: [Move { slot: 0, pose: Pose {}, column: 11, row: 14 }] },
+      "17 3 39",
+    ),
+  )
+  tab.store(:local, "voyage", json.encode(missed), is_heard: false)
+  match deed {
+    :lay => lay(tab, 1, 11, 11)
+    :undo => tab.click("Undo")
+    :redo => tab.click("Redo")
+    :sail => {
+      tab.click("New voyage")
+      tab.click("Random deal")
+    }
+  }
+
+  expect json.decode<Recording>(tab.stored(:local, "voyage") else "") == missed
+  expect figures(tab) == shown
+  expect tab.is_visible("Another tab had played on, so this one has caught up instead.")
+}
+
 test "a saved voyage is replayed up to its first impossible move" {
   mesa = Move { slot: 0, pose: Pose {}, column: 11, row: 14 }
   tab = open_game([mesa, Move { ..mesa, column: 0 }, mesa])

@@ -70,11 +70,26 @@ fn restore() {
 // The records are saved apart from the voyage, so they may have been lost while it was kept.
 task catch_up { update_records() }
 
-fn save() { @saved.set(@session.to_saved()) }
+// Moves that this tab hasn't heard of are never saved over. It takes up that voyage instead, and
+// returns false.
+fn save() -> ignorable Bool {
+  (known, ours) = (@saved.value, @session.to_saved())
+  is_behind = @saved.change(newest => {
+    if newest != known and not newest.moves.is_empty() { return true }
+    newest = copy ours
+    false
+  })
+
+  if is_behind {
+    restore()
+    toasts.show("Another tab had played on, so this one has caught up instead.")
+  }
+
+  not is_behind
+}
 
 pub fn play(move: Move) {
-  if not @session.play(move) { return }
-  save()
+  if not @session.play(move) or not save() { return }
   announce_sightings()
   update_records()
   @is_ending_unread = true

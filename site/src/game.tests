@@ -78,6 +78,7 @@ test "a tab that once failed to save doesn't erase what another has saved since"
   drain_the_lake(second)
   lay(first, 1, 11, 11)
   expect figures(second) == "15 2 38"
+  expect figures(first) == "16 2 38" and first.has_text(css("body"), "saved")
 }
 
 type Deed = lay | undo | redo | sail
@@ -111,6 +112,18 @@ test "whatever a tab does after missing some moves, it keeps them and catches up
   expect json.decode<Recording>(tab.stored(:local, "voyage") else "") == missed
   expect figures(tab) == shown
   expect tab.is_visible("Another tab had played on, so this one has caught up instead.")
+}
+
+test "a voyage that couldn't be saved, or whose save was removed, is saved with the next move" {
+  tab = open_game()
+  is_full = each(true, false)
+  tab.set_storage_full(is_full)
+  close_the_bay(tab)
+  tab.set_storage_full(false)
+  if not is_full { tab.store(:local, "voyage", none, is_heard: false) }
+  drain_the_lake(tab)
+  tab.reload()
+  expect figures(tab) == "15 2 38"
 }
 
 test "a saved voyage is replayed up to its first impossible move" {

@@ -110,6 +110,12 @@ test "if the records are lost, the saved voyage's animals and score still count"
   expect tab.texts(css("#sighted")) == ["8 of 12"] and tab.count(css(".toast")) == 0
 }
 
+test "lost records come back from a voyage that has since gone past its end, and been drained" {
+  tab = open_long_voyage(161)
+  expect best_in_harbor(tab) == ["Your best voyage found 208 wonder."]
+  expect tab.texts(css("#sighted")) == ["12 of 12"]
+}
+
 test "a new voyage can be called off, and otherwise clears all but the field guide" {
   tab = open_game()
   close_the_bay(tab)

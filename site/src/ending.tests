@@ -1,7 +1,10 @@
+import json
 import test_tabs { BrowserTab, css }
 import ./cluster { Pose }
+import ./long_voyage
 import ./playing { close_the_bay, figures, lay, open_game, open_long_voyage, play_long_move }
-import ./voyage { Move }
+import ./records { Records }
+import ./voyage { Move, Voyage }
 
 with test_tabs
 
@@ -114,6 +117,20 @@ test "lost records come back from a voyage that has since gone past its end, and
   tab = open_long_voyage(161)
   expect best_in_harbor(tab) == ["Your best voyage found 208 wonder."]
   expect tab.texts(css("#sighted")) == ["12 of 12"]
+}
+
+test "loading any stretch of a voyage leaves the records that playing it would have" {
+  set_time_limit(120s)
+  count = each(0, 22, 23, 39, 41, 100)
+  saved = long_voyage.recording()
+  var played = Voyage(saved.seed), earned = Records()
+  for move in saved.moves[..count] {
+    expect played.play(move)
+    earned.note(played)
+  }
+
+  tab = open_long_voyage(count)
+  expect json.decode<Records>(tab.stored(:local, "records") else "\{}") == earned
 }
 
 test "a new voyage can be called off, and otherwise clears all but the field guide" {

@@ -17,7 +17,8 @@ var first_seed = todays_seed()
 live saved = storage.slot("voyage", Saved { seed: @first_seed }, on.outside_change: restore())
 live records = storage.slot("records", Records())
 
-data Session { voyage: Voyage, history: undo.History<Voyage>, fixed_moves: Size = 0 }
+// `earned` has the sightings and the score of every move that the session has played or replayed.
+data Session { voyage: Voyage, history: undo.History<Voyage>, fixed_moves: Size = 0, earned: Records = Records() }
 
 var session = replay(@saved.value)
 var is_ending_unread = true
@@ -37,6 +38,7 @@ pub fn todays_seed() -> Int {
 fn Session.play(edit self, move: Move) -> Bool {
   before = copy @voyage
   if not @voyage.play(move) { return false }
+  @earned.note(@voyage)
   @history.record(before)
   @fixed_moves = max(@fixed_moves, @voyage.moves.size - max_undos)
   true
@@ -104,10 +106,10 @@ fn announce_sightings() {
 
 // This saves only if there's something new, so a tab that's just looking on seldom writes.
 fn update_records() {
-  played = @current
+  earned = @session.earned
   var noted = copy @records.value
-  noted.note(played)
-  if noted != @records.value or @records.has_failed { @records.change(it => it.note(played)) }
+  noted.add(earned)
+  if noted != @records.value or @records.has_failed { @records.change(it => it.add(earned)) }
 }
 
 pub fn undo_move() {

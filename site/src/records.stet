@@ -25,3 +25,13 @@ pub fn Records.note(edit self, played: Voyage) {
   @deepest = max(@deepest, played.atlas.deepest().depth)
   if played.is_at_finish() { @best_score = max(@best_score, played.score()) }
 }
+
+pub fn Records.add(edit self, other: Records) {
+  // Nothing of the other's is lost, and nothing is made up.
+  claim @deepest >= other.deepest and @best_score >= other.best_score
+  claim @deepest == old @deepest or @deepest == other.deepest
+  claim @best_score == old @best_score or @best_score == other.best_score
+
+  @deepest = max(@deepest, other.deepest)
+  @best_score = max(@best_score, other.best_score)
+}

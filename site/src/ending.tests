@@ -54,6 +54,14 @@ test "building after the end doesn't raise the best score" {
   expect tab.is_visible("Your best voyage found 25 wonder.")
 }
 
+test "undoing the first move of free play doesn't bring the result back" {
+  tab = open_long_voyage(40)
+  tab.click("Keep building")
+  lay(tab, 1, 11, 11)
+  tab.click("Undo")
+  expect not tab.is_visible("Keep building")
+}
+
 fn best_in_harbor(tab: BrowserTab) -> List<Text> {
   tab.click("New voyage")
   shown = tab.texts(css("dialog p")).filter(line => line.starts_with("Your best"))

@@ -62,6 +62,26 @@ test "undoing the first move of free play doesn't bring the result back" {
   expect not tab.is_visible("Keep building")
 }
 
+test "undo and redo pass through the end without a stop, but playing it again shows the result" {
+  set_time_limit(120s)
+  start = each(39, 40, 42)
+  tab = open_long_voyage(start)
+  for made in start..42 {
+    if made == 40 { tab.click("Keep building") }
+    lay(tab, 1, 11, 11)
+  }
+
+  for key in ["ctrl+z", "ctrl+shift+z", "ctrl+z"] {
+    for _ in 0..3 {
+      tab.press_in(css("#board"), key)
+      expect tab.count(css("dialog")) == 0
+    }
+  }
+
+  lay(tab, 1, 11, 11)
+  expect tab.is_visible("Keep building")
+}
+
 fn best_in_harbor(tab: BrowserTab) -> List<Text> {
   tab.click("New voyage")
   shown = tab.texts(css("dialog p")).filter(line => line.starts_with("Your best"))

@@ -21,7 +21,7 @@ live records = storage.slot("records", Records())
 data Session { voyage: Voyage, history: undo.History<Voyage>, fixed_moves: Size = 0, earned: Records = Records() }
 
 var session = replay(@saved.value)
-var is_ending_unread = true
+var is_ending_unread = @session.voyage.is_at_finish()
 
 pub live current = @session.voyage
 pub live can_undo = @session.history.can_undo()
@@ -67,6 +67,7 @@ fn replay(from: Saved) -> Session {
 fn restore() {
   @session = replay(@saved.value)
   update_records()
+  @is_ending_unread = @current.is_at_finish()
 }
 
 // The records are saved apart from the voyage, so they may have been lost while it was kept.
@@ -94,7 +95,7 @@ pub fn play(move: Move) {
   if not @session.play(move) or not save() { return }
   announce_sightings()
   update_records()
-  @is_ending_unread = true
+  @is_ending_unread = @current.is_at_finish()
 }
 
 fn announce_sightings() {

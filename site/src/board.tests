@@ -98,6 +98,17 @@ test "a double click places one cluster" {
   expect figures(tab) == "17 3 39"
 }
 
+test "a double click that slips two pixels over a line places one cluster" {
+  tab = open_game()
+  line = (pixels(tab, 11) + pixels(tab, 12)) / 2.0
+  for x in [line + 1.0, line - 1.0] {
+    tab.point_at(css("#board"), x, pixels(tab, 15))
+    click(tab)
+  }
+
+  expect figures(tab) == "17 3 39"
+}
+
 test "a press that's let go off the map places nothing, and a right click only turns" {
   tab = open_game()
   point(tab, 12, 15)

@@ -109,6 +109,24 @@ test "a double click that slips two pixels over a line places one cluster" {
   expect figures(tab) == "17 3 39"
 }
 
+test "in any direction, a tremor doesn't bring the next cluster, and a move of one square does" {
+  set_time_limit(120s)
+  tab = open_game()
+  (middle, square) = (pixels(tab, 11), pixels(tab, 1) - pixels(tab, 0))
+  for i in 0..8 {
+    (across, down) = [(1, 0), (-1, 0), (0, 1), (0, -1), (1, 1), (-1, -1), (1, -1), (-1, 1)][i]
+    point(tab, 3, 3)
+
+    // From just inside the square's edge, to just outside it, and then a whole square on.
+    for (distance, placed) in [(0.45, 1), (0.6, 1), (1.45, 2)] {
+      reach = distance * square
+      tab.point_at(css("#board"), middle + F64(across) * reach, middle + F64(down) * reach)
+      click(tab)
+      expect figures(tab).ends_with(" {40 - 2 * i - placed}")
+    }
+  }
+}
+
 test "a press that's let go off the map places nothing, and a right click only turns" {
   tab = open_game()
   point(tab, 12, 15)

@@ -3,7 +3,7 @@ import ./aim
 import ./chart { Chart }
 import ./game
 import ./grid { Square, column_of, row_of, side }
-import ./shoreline { unit }
+import ./shoreline { Point, unit }
 import ./voyage { Outcome }
 
 // A tap brings the cluster to the finger. A drag moves it from where it is, so that the finger
@@ -12,9 +12,9 @@ type Gesture = idle | click | tap(finger: Int, at: Square) | drag(finger: Int, a
 
 var gesture = Gesture.idle
 
-// The next cluster doesn't appear until the mouse leaves the square where it placed the last. That
-// leaves the new shore in view, and stops a double click from placing two.
-var last_clicked: Square? = none
+// The next cluster doesn't appear until the mouse is half a square from where it placed the last.
+// That leaves the new shore in view, and stops a double click from placing two.
+var last_clicked: Point? = none
 
 pub view Board() {
   <div
@@ -61,10 +61,18 @@ view Ghost(outcome: Outcome) {
   </g>
 }
 
+// This is measured in squares, from the map's top left corner.
+fn position_of(event: PointerEvent) -> Point {
+  Point { x: event.x / event.width * F64(side), y: event.y / event.height * F64(side) }
+}
+
 fn square_under(event: PointerEvent) -> Square? {
-  column = try (event.x / event.width * F64(side)).floor().to_int()
-  row = try (event.y / event.height * F64(side)).floor().to_int()
-  grid.square_at(column, row)
+  position = position_of(event)
+  grid.square_at(try position.x.floor().to_int(), try position.y.floor().to_int())
+}
+
+fn is_resting(event: PointerEvent) -> Bool {
+  @last_clicked is some(clicked) and clicked.distance_to(position_of(event)) < 0.5
 }
 
 // While the family tree has the focus, it takes every letter as a search, and so R wouldn't turn.
@@ -79,14 +87,14 @@ fn press(event: PointerEvent) {
     @gesture = :tap(event.id, square)
   } else if event.button == 0 and not event.ctrl {
     aim.point_at(square, by_mouse: true)
-    @gesture = if square == @last_clicked { :idle } else { :click }
+    @gesture = if is_resting(event) { :idle } else { :click }
     @last_clicked = none
   }
 }
 
 fn hover(event: PointerEvent) {
   square = square_under(event) else return aim.withdraw()
-  if square == @last_clicked { return }
+  if is_resting(event) { return }
   @last_clicked = none
   aim.point_at(square, by_mouse: true)
 }
@@ -106,7 +114,7 @@ fn release(event: PointerEvent) {
   match @gesture {
     :click => {
       aim.place()
-      @last_clicked = square_under(event)
+      @last_clicked = position_of(event)
     }
     :tap(_, square) => aim.point_at(square)
     :drag(_, _) | :idle => {}

@@ -151,6 +151,15 @@ test "a finger taps and drags to aim, and only the button places" {
   expect figures(tab) == "17 3 39"
 }
 
+test "lifting a resting thumb doesn't throw the cluster under the other finger" {
+  tab = open_game()
+  tab.tap(css("#board"))
+  tab.finger_down(css("#board"), pixels(tab, 1), pixels(tab, 21))
+  tab.finger_down(css("#board"), pixels(tab, 18), pixels(tab, 3), finger: 2)
+  tab.finger_up()
+  expect held_water(tab) == [11, 12]
+}
+
 test "the keys work again as soon as the mouse comes back from the family tree" {
   tab = open_game()
   tab.click(css("[role=treeitem]", text: "Isle of Amberford 1"))

@@ -160,6 +160,22 @@ test "lifting a resting thumb doesn't throw the cluster under the other finger" 
   expect held_water(tab) == [11, 12]
 }
 
+test "of three fingers, lifted in any order, only the last to land taps, and only as it lifts" {
+  set_time_limit(120s)
+  tab = open_game()
+  for order in [[1, 2, 3], [1, 3, 2], [2, 1, 3], [2, 3, 1], [3, 1, 2], [3, 2, 1]] {
+    hold(tab, 1, 11, 11)
+    for finger in 1..=3 {
+      tab.finger_down(css("#board"), pixels(tab, 6 * finger), pixels(tab, 3), finger: finger)
+    }
+
+    for i, finger in order {
+      tab.finger_up(finger: finger)
+      expect held_water(tab) == if order[..i + 1].has(3) { [18, 4] } else { [11, 12] }
+    }
+  }
+}
+
 test "the keys work again as soon as the mouse comes back from the family tree" {
   tab = open_game()
   tab.click(css("[role=treeitem]", text: "Isle of Amberford 1"))

@@ -116,6 +116,7 @@ fn release(event: PointerEvent) {
       aim.place()
       @last_clicked = position_of(event)
     }
+    :tap(finger, _) | :drag(finger, _) if finger != event.id => return
     :tap(_, square) => aim.point_at(square)
     :drag(_, _) | :idle => {}
   }

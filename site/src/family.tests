@@ -124,3 +124,9 @@ test "the tree goes down eleven generations, and a channel cuts four of them out
       Fenbourne Island 1
     """
 }
+
+test "the deepest names aren't cut short on a laptop" {
+  tab = open_long_voyage(160)
+  tab.resize(1280, 800)
+  expect not tab.overflows_horizontally(css("[role=treeitem] span"))
+}

@@ -1,4 +1,5 @@
 import test_tabs { BrowserTab, css }
+import ./long_voyage
 import ./wildlife { Species }
 import ./playing {
   close_the_bay, drain_the_lake, load, open_game, open_long_voyage, play_long_move,
@@ -129,4 +130,20 @@ test "the deepest names aren't cut short on a laptop" {
   tab = open_long_voyage(160)
   tab.resize(1280, 800)
   expect not tab.overflows_horizontally(css("[role=treeitem] span"))
+}
+
+test "every name fits its own row, at the narrowest of each layout" {
+  set_time_limit(120s)
+  tab = open_long_voyage(160)
+  places = long_voyage.after(160).atlas.places
+  for (width, height) in [(320, 700), (800, 700), (1153, 900), (1920, 1000)] {
+    tab.resize(width, height)
+    expect not tab.overflows_horizontally(css("[role=treeitem] span"))
+    for place in places {
+      row = tab.bounding_box(css("[role=treeitem]", showing: place.title.name))
+      for name in tab.bounding_boxes(css("[role=treeitem] span", text: place.title.name)) {
+        expect row.y <= name.y and name.y + name.height <= row.y + row.height
+      }
+    }
+  }
 }

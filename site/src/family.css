@@ -4,6 +4,9 @@
 /* This takes back part of each indent, to leave room for the deepest names. */
 .family :global(.tree-row) { margin-inline-start: calc(var(--depth) * -0.45rem); }
 
+/* A name that's still too long takes two lines, which just fit in a row. */
+.family :global(.portrait + span) { white-space: normal; line-height: 1; overflow: visible; }
+
 .details {
   display: flex;
   align-items: start;

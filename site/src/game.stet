@@ -18,7 +18,12 @@ live saved = storage.slot("voyage", Saved { seed: @first_seed }, on.outside_chan
 live records = storage.slot("records", Records())
 
 // `earned` has the sightings and the score of every move that the session has played or replayed.
-data Session { voyage: Voyage, history: undo.History<Voyage>, fixed_moves: Size = 0, earned: Records = Records() }
+data Session {
+  voyage: Voyage,
+  history: undo.History<Voyage>,
+  fixed_moves: Size = 0,
+  earned: Records = Records(),
+}
 
 var session = replay(@saved.value)
 var is_ending_unread = @session.voyage.is_at_finish()
@@ -35,10 +40,15 @@ pub fn todays_seed() -> Int {
   (Clock.now() + 1m * Window.utc_offset_minutes()).ms().floor_div(24h.ms())
 }
 
-fn Session.play(edit self, move: Move) -> Bool {
-  before = copy @voyage
+fn Session.advance(edit self, move: Move) -> Bool {
   if not @voyage.play(move) { return false }
   @earned.note(@voyage)
+  true
+}
+
+fn Session.play(edit self, move: Move) -> Bool {
+  before = copy @voyage
+  if not @advance(move) { return false }
   @history.record(before)
   @fixed_moves = max(@fixed_moves, @voyage.moves.size - max_undos)
   true
@@ -54,11 +64,11 @@ fn Session.to_saved(self) -> Saved {
 fn replay(from: Saved) -> Session {
   var replayed = Session { voyage: Voyage(from.seed), history: undo.History<Voyage>.new(max_undos) }
   for i, move in from.moves {
-    if not replayed.play(move) { break }
-    if i < from.fixed_moves {
-      replayed.history.clear()
-      replayed.fixed_moves = i + 1
-    }
+    // A move that can't be undone needs no copy of the voyage before it.
+    is_fixed = i < from.fixed_moves
+    fits = if is_fixed { replayed.advance(move) } else { replayed.play(move) }
+    if not fits { break }
+    if is_fixed { replayed.fixed_moves = i + 1 }
   }
 
   replayed

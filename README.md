@@ -76,7 +76,8 @@ These hold for every map that can be made.
   animals down to the map's deepest place, and takes the score only if that's higher and just 40 moves
   have been made. That the page records each move, and saves the result, is only tested (records.stet).
 
-The proofs are about calls that return. They don't show that a whole move never panics or always ends.
+It's proved that working out a move always ends. That it never panics is only tested, and the proofs
+above are about calls that return.
 Saved text is checked at run time: what can't be read is set aside, and a voyage is replayed up to its
 first impossible move.
 

@@ -23,7 +23,11 @@ pub view Lookout() {
   <div class="lookout" class.harmful={@is_warning}>
     <p id="lookout" role="status">
       if @is_warning { <strong>"Careful! "</strong> }
-      if aim.outcome is some(outcome) { {news.forecast(game.current.atlas, outcome.atlas)} } else { {remark()} }
+      if aim.outcome is some(outcome) {
+        {news.forecast(game.current.atlas, outcome.atlas)}
+      } else {
+        {remark()}
+      }
     </p>
     if aim.outcome is some(outcome) {
       <div>

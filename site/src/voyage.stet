@@ -121,6 +121,9 @@ pub fn Voyage.play(edit self, move: Move) -> Bool {
 
   claim every slot in 0..hand_size { slot == move.slot or @hand[slot] == (old @hand)[slot] }
 
+  // Working out a move always comes to an end.
+  claim terminates
+
   outcome = @preview(move) else return false
   @atlas = outcome.atlas
   @hand[move.slot] = deck.deal(@seed, hand_size + @moves.size)

@@ -12,6 +12,20 @@ been tried in Chromium.
     stet prove          # proves the claims
     stet release        # writes the site to site/dist
 
+## Questions for the owner
+
+1. **What if one move both splits a place and merges it?** Today its name goes only with its largest
+   piece. So its other piece can join a smaller place and take that one's name, even if the split place
+   has just lost its own name to a third. Instead, the name could pass to that other piece. That's closer
+   to the letter of rule 3, but would change the names and wonder of some saved voyages.
+2. **Should Redo outlast a reload?** Today moves that have been undone are dropped at a reload, when
+   another tab saves, or at a new voyage, and nothing warns of that. They could be saved too.
+3. **Should a voyage with no moves take each new day's deal?** Today one that was begun yesterday keeps
+   yesterday's, and the page shows no date. Changing that means saving whether a deal was random.
+4. **Should every loss of wonder say "Careful!"?** Today, merging two places of one depth or shrinking
+   one shows its cost, but no warning. That's about one random move in ten.
+5. **Should a pen aim as a finger does?** Today it's a mouse, so one that can't hover places as it lifts.
+
 ## Playing
 
 Pick one of your three clusters, turn or flip it, and lay it anywhere. It replaces what's under it.
@@ -19,14 +33,20 @@ The line below the map tells you first what it would form, merge or drain.
 
 - **Mouse:** click to place, and right-click to turn.
 - **Touch:** tap or drag to aim, and then press Place.
-- **Keys:** 1, 2 and 3 choose, R turns, F flips, the arrows aim, Enter places and Ctrl+Z undoes.
+- **Keys:** 1, 2 and 3 choose a cluster and go to the map, where the arrows aim and Enter places.
+  R turns, F flips and Ctrl+Z undoes.
 
 Your score, called wonder, is what all the animals on the map are worth. A place starts with one
 animal and gains one each move. Every six squares make room for one more, up to four. The score is
 recorded after 40 moves, and then you may keep building. Everyone's deal is the same on the same
-date, unless they ask for a random one. The voyage, the field guide and your best score are kept in
-the browser. You can undo the last 60 moves, and reloading doesn't let you go further back. An undo
-doesn't take back a sighting or a best score.
+date, unless they ask for a random one, and a voyage keeps the deal that it began with. You can undo
+the last 60 moves, and reloading doesn't let you go further back. An undo doesn't take back a sighting
+or a best score.
+
+The voyage, the field guide and your best score are kept in the browser, though one that's killed can
+lose its last minute. A tab that has missed another's moves catches up with them, in place of the step
+that you asked for. Loading replays every move and draws the whole log, which takes about a second for
+500 moves, and four for 2,000.
 
 ## The rules that it keeps
 
@@ -55,9 +75,9 @@ These hold for every map that can be made.
   from a place to the rim, by steps across edges, passes through its parent (nesting.stet).
 - **Names.** Where places merge, the name that's kept is the sea's, or else that of the largest, and
   among those of the oldest. Of places named in one move, the first in reading order is the older. A
-  split place's name goes with its largest piece, or the first of equal ones. A place whose squares
-  are unchanged is never renamed, and no name passes to two places or to an unrelated one. Making up
-  the names is only tested (place.stet, atlas.stet).
+  split place's name goes with its largest piece, or the first of equal ones, and counts only in
+  that piece's merger. A place whose squares are unchanged is never renamed, and no name passes to two
+  places or to an unrelated one. Making up the names is only tested (place.stet, atlas.stet).
 - **Moves.** A move is refused just when part of its cluster would be on the rim or beyond it, and
   then nothing changes. Otherwise its preview is the old map with the held cluster on it, turned and
   flipped as asked, and every other square is left alone. Playing it makes that map, and replaces
@@ -66,15 +86,16 @@ These hold for every map that can be made.
 - **Forecast and log.** A move's news has every place that it forms, merges away, wipes out or moves
   to another depth, every one that loses a piece to a shallower place, and no other. It's marked harmful
   just when a place would be wiped out, or any piece of one brought nearer to the sea. The log gains
-  just what was forecast. Its wording and order, and where it says that a new place is, are only tested
-  (news.stet, voyage.stet).
+  just the preview's news. The wording and order, that nothing is told twice, where it says that a new
+  place is, and the count of animals that are crowded out are only tested (news.stet, voyage.stet).
 - **Wildlife.** Nothing is deeper than 11, and each depth's species is worth more than those of the
   depths before it. Herds grow from one to four as Playing says, and wonder is what they're all worth.
   The census counts every animal outside the sea, and accounts for all of the wonder. The points for
   each species are only tested (nesting.stet, wildlife.stet).
 - **Records.** Recording a voyage never lowers the best score or takes back a sighting. It sights the
   animals down to the map's deepest place, and takes the score only if that's higher and just 40 moves
-  have been made. That the page records each move, and saves the result, is only tested (records.stet).
+  have been made. Adding those to the saved records keeps the higher of each. That the page records each
+  move, whether played or loaded, and saves the result, is only tested (records.stet).
 
 It's proved that working out a move always ends. That it never panics is only tested, and the proofs
 above are about calls that return.
@@ -91,8 +112,8 @@ first impossible move.
   would rewrite the maps that people have saved.**
 - That the smoothed shores show each square as the right place.
 - All that the page shows and does: mouse, touch and keys, the tree, the guide, saving, two tabs at
-  once, and the layout at five sizes. The census is read back at depth 7, and the score, the tree, the
-  guide and the animals at depth 11.
+  once, a tab that has fallen behind, and the layout at five sizes. The census is read back at depth 7,
+  and the score, the tree, the guide and the animals at depth 11.
 
 Depths are also compared with a separate model, which counts the shores between a square and the sea.
 

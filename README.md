@@ -18,20 +18,15 @@ been tried in Chromium.
    piece. So its other piece can join a smaller place and take that one's name, even if the split place
    has just lost its own name to a third. Instead, the name could pass to that other piece. That's closer
    to the letter of rule 3, but would change the names and wonder of some saved voyages.
-2. **Should Redo outlast a reload?** Today moves that have been undone are dropped at a reload, when
-   another tab saves, or at a new voyage, and nothing warns of that. They could be saved too.
-3. **Should a voyage with no moves take each new day's deal?** Today one that was begun yesterday keeps
-   yesterday's, and the page shows no date. Changing that means saving whether a deal was random.
-4. **Should every loss of wonder say "Careful!"?** Today, merging two places of one depth or shrinking
-   one shows its cost, but no warning. That's about one random move in ten.
-5. **Should a pen aim as a finger does?** Today it's a mouse, so one that can't hover places as it lifts.
 
 ## Playing
 
 Pick one of your three clusters, turn or flip it, and lay it anywhere. It replaces what's under it.
-The line below the map tells you first what it would form, merge or drain.
+The line below the map tells you first what it would form, merge or drain. It says "Careful!" if a
+place would be wiped out, or any piece of one brought nearer to the sea. Mergers at one depth, and
+shrinking, show their cost without that.
 
-- **Mouse:** click to place, and right-click to turn.
+- **Mouse:** click to place, and right-click to turn. A pen is a mouse.
 - **Touch:** tap or drag to aim, and then press Place.
 - **Keys:** 1, 2 and 3 choose a cluster and go to the map, where the arrows aim and Enter places.
   R turns, F flips and Ctrl+Z undoes.
@@ -39,14 +34,16 @@ The line below the map tells you first what it would form, merge or drain.
 Your score, called wonder, is what all the animals on the map are worth. A place starts with one
 animal and gains one each move. Every six squares make room for one more, up to four. The score is
 recorded after 40 moves, and then you may keep building. Everyone's deal is the same on the same
-date, unless they ask for a random one, and a voyage keeps the deal that it began with. You can undo
-the last 60 moves, and reloading doesn't let you go further back. An undo doesn't take back a sighting
-or a best score.
+date, unless they ask for a random one, and a voyage keeps the deal that it began with, even if it
+has no moves. You can undo the last 60 moves, and reloading doesn't let you go further back. Redo
+doesn't outlast a reload, another tab's save or a new voyage. An undo doesn't take back a sighting or
+a best score.
 
 The voyage, the field guide and your best score are kept in the browser, though one that's killed can
-lose its last minute. A tab that has missed another's moves catches up with them, in place of the step
-that you asked for. Loading replays every move and draws the whole log, which takes about a second for
-500 moves, and four for 2,000.
+lose its last minute. A damaged save loses its moves from the first impossible one. A tab that has
+missed another's moves catches up with them, in place of the step that you asked for. The log shows
+every move's news, however long the voyage. Loading replays every move and draws that whole log, which
+takes about a second for 500 moves, and four for 2,000.
 
 ## The rules that it keeps
 

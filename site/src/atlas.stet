@@ -75,6 +75,19 @@ pub fn Atlas.after(self, patches: [Patch]) -> Atlas {
     }
   }
 
+  // A place that loses its name is never outlasted by a lesser one that any piece of it has joined.
+  claim every was in @places {
+    if every place in result.places { place.title.id != was.title.id } {
+      every region, place in result.places {
+        every kept in @places {
+          if place.title == kept.title and was.survivors_in(result.regions, region) > 0 {
+            may_keep_its_name(kept, was)
+          }
+        }
+      }
+    }
+  }
+
   // A new place is younger than all those before it.
   claim result.turn == @turn + 1
   claim every place in result.places {

@@ -1,5 +1,5 @@
 import random
-import ./sketches { at, patches, specks }
+import ./sketches { at, atlas_of, patches, specks, weathered_map }
 
 fn name_at(atlas: Atlas, column: Int, row: Int) -> Text {
   atlas.place_at(at(column, row)).title.name
@@ -100,4 +100,45 @@ test "a piece that's cut from one island and joined to another takes the other's
   after = before.after(patches("....~..#"))
   expect name_at(after, 1, 1) == name_at(before, 1, 1)
   expect name_at(after, 6, 1) == name_at(before, 9, 1)
+}
+
+// How many of a place's squares each new place holds. The sea also has all that's beyond the map.
+fn shares_of(was: Place, after: Atlas) -> List<Int> {
+  var shares = List.filled(after.places.size, 0)
+  if was.is_sea() { shares[sea] = square_count }
+  for square in was.squares {
+    if after.place_at(square).terrain == was.terrain { shares[after.regions.of(square)] += 1 }
+  }
+
+  shares
+}
+
+fn first_with_most(shares: [Int], among: [Int]) -> Int? {
+  among.filter(region => shares[region] > 0).min_by(region => (-shares[region], region))
+}
+
+// README.md's rule, step by step. It gives each place's old title, or none if it's to be a new one.
+fn model_titles(before: Atlas, after: Atlas) -> List<Title?> {
+  everywhere = List.filled_by(after.places.size, region => Int(region))
+  var unnamed = before.places.filter_map(was => first_with_most(shares_of(was, after), everywhere))
+  var titles: List<Title?> = List.filled(after.places.size, none)
+  for was in before.places.sorted_by(
+    it => (not it.is_sea(), -it.area(), it.title.named_on, it.title.id)
+  ) {
+    region = first_with_most(shares_of(was, after), unnamed) else continue
+    titles[region] = was.title
+    unnamed.retain(other => other != region)
+  }
+
+  titles
+}
+
+test "however many places split and merge at once, the larger choose first" (seed: Int) {
+  var rng = random.new(seed), before = atlas_of(weathered_map(seed))
+  for _ in 0..4 {
+    after = before.after(specks(edit rng, 60))
+    kept = after.places.map(it => if it.title.named_on < after.turn { it.title } else { none })
+    expect kept == model_titles(before, after)
+    before = after
+  }
 }

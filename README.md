@@ -12,13 +12,6 @@ been tried in Chromium.
     stet prove          # proves the claims
     stet release        # writes the site to site/dist
 
-## Questions for the owner
-
-1. **What if one move both splits a place and merges it?** Today its name goes only with its largest
-   piece. So its other piece can join a smaller place and take that one's name, even if the split place
-   has just lost its own name to a third. Instead, the name could pass to that other piece. That's closer
-   to the letter of rule 3, but would change the names and wonder of some saved voyages.
-
 ## Playing
 
 Pick one of your three clusters, turn or flip it, and lay it anywhere. It replaces what's under it.
@@ -56,9 +49,25 @@ The brief leaves these cases open, and this is how they were decided:
 - A place's size is its own squares, without what's inside it, as they were before the move.
 - The sea goes on beyond the map. So nothing is built on the rim, and the sea is larger than any lake.
 - Of places named in the same move, the first in reading order is the older.
-- When a place splits, its largest piece keeps the name, or in a tie the piece whose new place comes
-  first in reading order. The other pieces are nameless. So if one joins another place in that same
-  move, it takes that place's name, whatever their sizes.
+- A place gets a new name just when it isn't the sea and holds no old place's largest piece. Of equal
+  pieces, the largest is the one whose new place comes first in reading order.
+- The other places take old names. The old places choose in turn: the sea first, which stays the sea,
+  then by size, then by age. Each gives its name to whichever of those places is still unnamed and holds
+  most of its squares, or the first in reading order in a tie. If none that's still unnamed holds any of
+  its squares, its name is lost.
+- Age goes with the name, and so sets the herd.
+- The forecast and the log follow the name. They never say that a place becomes part of another, or
+  drains whole, while its name is still on the map. Every lost name is told of, though the forecast
+  spells out only a move's first two changes, and counts the rest.
+
+So these always hold:
+
+- When a place loses its name, no place that holds any of its surviving squares has the name of a
+  smaller place, or of an equal but younger one.
+- No name belongs to two places, or passes to a place that holds none of its squares.
+- If a move would keep both of those with names going only to largest pieces, that's where they go.
+
+A save holds only moves, so its names and wonder are always worked out by these rules.
 
 ## What's proved
 
@@ -70,19 +79,20 @@ These hold for every map that can be made.
 - **Parents.** The rim is always sea. Every other place has one parent of the opposite terrain, and
   its line of parents ends at the sea. Every shore is between a parent and its child, and any journey
   from a place to the rim, by steps across edges, passes through its parent (nesting.stet).
-- **Names.** Where places merge, the name that's kept is the sea's, or else that of the largest, and
-  among those of the oldest. Of places named in one move, the first in reading order is the older. A
-  split place's name goes with its largest piece, or the first of equal ones, and counts only in
-  that piece's merger. A place whose squares are unchanged is never renamed, and no name passes to two
-  places or to an unrelated one. Making up the names is only tested (place.stet, atlas.stet).
+- **Names.** Which places get new names, and which old name each of the others takes, are just as the
+  rules above say, and the three things that always hold there do. Of places named in one move, the first
+  in reading order is the older. A place whose squares are unchanged is never renamed, and a name keeps
+  its age. The proofs tell names apart by their serial numbers. Making up their words, and that those
+  differ, is only tested (place.stet, atlas.stet).
 - **Moves.** A move is refused just when part of its cluster would be on the rim or beyond it, and
   then nothing changes. Otherwise its preview is the old map with the held cluster on it, turned and
   flipped as asked, and every other square is left alone. Playing it makes that map, and replaces
   just that cluster with the next of the deal. Reading a shape from its sketch, the deal's order and
   aiming are only tested (cluster.stet, voyage.stet).
-- **Forecast and log.** A move's news has every place that it forms, merges away, wipes out or moves
-  to another depth, every one that loses a piece to a shallower place, and no other. It's marked harmful
-  just when a place would be wiped out, or any piece of one brought nearer to the sea. The log gains
+- **Forecast and log.** A move's news has every place that it forms, every name that's lost or that moves
+  to another depth, every other place that loses a piece to a shallower one, and nothing that didn't
+  happen. A place is told of as merged away or wiped out just when its name is lost. A move is marked
+  harmful just when a place would be wiped out, or any piece of one brought nearer to the sea. The log gains
   just the preview's news. The wording and order, that nothing is told twice, where it says that a new
   place is, and the count of animals that are crowded out are only tested (news.stet, voyage.stet).
 - **Wildlife.** Nothing is deeper than 11, and each depth's species is worth more than those of the
@@ -112,7 +122,8 @@ first impossible move.
   once, a tab that has fallen behind, and the layout at five sizes. The census is read back at depth 7,
   and the score, the tree, the guide and the animals at depth 11.
 
-Depths are also compared with a separate model, which counts the shores between a square and the sea.
+Depths are also compared with a separate model, which counts the shores between a square and the sea,
+and names with one that lets the old places choose in turn.
 
 ## The code
 

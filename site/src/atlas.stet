@@ -2,7 +2,7 @@
 import ./grid { Grid, Patch, Square, square_count }
 import ./names
 import ./nesting { Depth, sea }
-import ./place { Place, Title, keeper }
+import ./place { Place, Title, keepers }
 import ./regions { Regions }
 
 part proofs/atlas
@@ -68,11 +68,23 @@ pub fn Atlas.after(self, patches: [Patch]) -> Atlas {
   claim every place in @places {
     if place.heir(result.regions) is some(heir) {
       any kept in @places {
-        kept.heir(result.regions) == heir
+        kept.survivors_in(result.regions, heir) > 0
           and result.places[heir].title == kept.title
           and may_keep_its_name(kept, place)
       }
     }
+  }
+
+  // A place gets a new name just when it holds no old place's largest piece.
+  claim every region, place in result.places {
+    (place.title.id < @next_id) == any was in @places { was.heir(result.regions) == region }
+  }
+
+  // Of the rest, each old place takes the one with most of its squares that no greater place took.
+  claim every i, was in @places {
+    every region in 0..result.places.size { has_had_its_turn(was, region, self, result) }
+  } by {
+    the_keeper_came_first(self, result, i, region)
   }
 
   // A place that loses its name is never outlasted by a lesser one that any piece of it has joined.
@@ -110,7 +122,7 @@ pub fn Atlas.after(self, patches: [Patch]) -> Atlas {
   claim result.next_id >= @next_id
   claim every region, place in result.places {
     place.title.id >= @next_id or any was in @places {
-      was.title == place.title and was.heir(result.regions) == region
+      was.title == place.title and was.survivors_in(result.regions, region) > 0
     }
   }
 
@@ -124,8 +136,9 @@ pub fn Atlas.after(self, patches: [Patch]) -> Atlas {
   var map = copy @regions.grid
   map.lay(patches)
   regions = Regions(map)
+  proof the_sea_survives(self, regions)
   proof unchanged_places_have_no_rivals(self, regions)
-  (titles, next_id) = @titles_for(regions, @places.map(place => place.heir(regions)))
+  (titles, next_id) = @titles_for(regions)
   places = List.filled_by(regions.count(), region => survey(regions, region, titles[region]))
   Atlas { regions, places, turn: @turn + 1, seed: @seed, next_id }
 }
@@ -150,12 +163,69 @@ spec fn may_keep_its_name(kept: Place, rival: Place) -> Bool {
     or (rival.parent is not none and (is_larger or wins_a_tie))
 }
 
+// If it could have had this region, then it took one at least as good, or a greater place got there
+// first. The sea has no choice to make.
+spec fn has_had_its_turn(was: Place, region: Size, before: Atlas, after: Atlas) -> Bool {
+  require region < after.places.size
+
+  title = after.places[region].title
+  could_have_it = title.id < before.next_id and was.survivors_in(after.regions, region) > 0
+  has_as_good = any chosen, own in after.places {
+    own.title == was.title and was.prefers(after.regions, chosen, region)
+  }
+
+  was_taken = any kept in before.places {
+    kept.title == title and kept.title != was.title and may_keep_its_name(kept, was)
+  }
+
+  was.parent is none or not could_have_it or has_as_good or was_taken
+}
+
+// Of the places whose largest pieces meet in one region, it's the greatest.
+spec fn wins_its_merger(place: Place, atlas: Atlas, changed: Regions) -> Bool {
+  place.heir(changed) is not none and every rival in atlas.places {
+    if rival.heir(changed) == place.heir(changed) { may_keep_its_name(place, rival) }
+  }
+}
+
+// If just the winners of those mergers kept their names, none would outlast a greater place.
+spec fn largest_pieces_suffice(atlas: Atlas, changed: Regions) -> Bool {
+  every winner in atlas.places {
+    every loser in atlas.places {
+      if wins_its_merger(winner, atlas, changed)
+          and not wins_its_merger(loser, atlas, changed)
+          and winner.heir(changed) is some(heir)
+          and loser.survivors_in(changed, heir) > 0 {
+        may_keep_its_name(winner, loser)
+      }
+    }
+  }
+}
+
+// In such a turn, no name goes to a lesser piece: every winner has the region with its largest.
+pub proof fn names_stay_with_largest_pieces(atlas: Atlas, patches: [Patch], i: Size) {
+  require i < atlas.places.size
+
+  spec after = atlas.after(patches)
+  spec winner = atlas.places[i]
+
+  require largest_pieces_suffice(atlas, after.regions)
+    and wins_its_merger(winner, atlas, after.regions)
+
+  claim winner.heir(after.regions) is some(heir) and after.places[heir].title == winner.title
+
+  decreases (if winner.is_sea() { 0 } else { 1 }, square_count - winner.area(), winner.title.id)
+
+  region = winner.heir(after.regions) else return
+  holder = atlas.region_of(after.places[region].title.id) else return
+  if holder != i { names_stay_with_largest_pieces(atlas, patches, holder) }
+}
+
 // Returns each region's title, which is either inherited or new, and the next id that's unused.
-fn Atlas.titles_for(self, regions: Regions, heirs: [Size?]) -> (List<Title>, Size) {
-  require heirs.size == @places.size
+fn Atlas.titles_for(self, regions: Regions) -> (List<Title>, Size) {
   claim result.0.size == regions.count() and result.1 >= @next_id
   claim every region, title in result.0 {
-    if keeper(@places, heirs, region) is some(kept) {
+    if keepers(@places, regions)[region] is some(kept) {
       title == @places[kept].title
     } else {
       @next_id <= title.id < result.1 and title.named_on == @turn + 1
@@ -173,8 +243,8 @@ fn Atlas.titles_for(self, regions: Regions, heirs: [Size?]) -> (List<Title>, Siz
   }
 
   var titles = List<Title>(), next_id = @next_id
-  for region in 0..regions.count() {
-    if keeper(@places, heirs, region) is some(kept) {
+  for region, keeper in keepers(@places, regions) {
+    if keeper is some(kept) {
       titles.push(@places[kept].title)
     } else {
       name = names.make_up(@seed, next_id, nesting.depth_of(regions, region))
@@ -190,6 +260,10 @@ pub fn Atlas.place_at(self, square: Square) -> read Place { @places[@regions.of(
 
 pub fn Atlas.find(self, id: Size) -> read Place? {
   @places.first_where(place => place.title.id == id)
+}
+
+pub fn Atlas.region_of(self, id: Size) -> Size? {
+  @places.find_where(place => place.title.id == id)
 }
 
 pub fn Atlas.parent_of(self, place: Place) -> read Place? { @places[try place.parent] }

@@ -1,6 +1,6 @@
 // Tells what a turn did to the map, or what it would do.
 import ./atlas { Atlas }
-import ./grid { Terrain }
+import ./grid { Patch, Terrain }
 import ./nesting { Depth }
 import ./place { Place }
 import ./wildlife
@@ -30,18 +30,21 @@ spec fn is_about(item: Event, place: Place) -> Bool {
     and (item.terrain, item.depth) == (place.terrain, place.depth)
 }
 
-spec fn is_new(place: Place, before: Atlas) -> Bool {
-  every was in before.places { was.title.id != place.title.id }
+// Nothing in this atlas has its name.
+spec fn is_absent(place: Place, atlas: Atlas) -> Bool {
+  every other in atlas.places { other.title.id != place.title.id }
 }
 
 spec fn is_fate(change: Change, was: Place, after: Atlas) -> Bool {
-  region = was.heir(after.regions) else return change is :wiped_out
-  heir = after.places[region]
   match change {
-    :merged(into, depth) =>
-      heir.title.id != was.title.id and into == heir.mention() and depth == heir.depth
-    :moved(depth) => heir.title.id == was.title.id and depth == heir.depth and depth != was.depth
-    :formed(_) | :partly_lost(_) | :wiped_out => false
+    :wiped_out => is_absent(was, after) and was.heir(after.regions) is none
+    :merged(into, depth) => is_absent(was, after)
+      and was.heir(after.regions) is some(heir)
+      and into == after.places[heir].mention()
+      and depth == after.places[heir].depth
+    :moved(depth) => depth != was.depth
+      and any place in after.places { place.title.id == was.title.id and place.depth == depth }
+    :formed(_) | :partly_lost(_) => false
   }
 }
 
@@ -59,7 +62,11 @@ pub spec fn is_set_back(was: Place, after: Atlas) -> Bool {
 }
 
 spec fn stays_as_deep(was: Place, after: Atlas) -> Bool {
-  was.heir(after.regions) is some(heir) and after.places[heir].depth >= was.depth
+  if is_absent(was, after) {
+    was.heir(after.regions) is some(heir) and after.places[heir].depth >= was.depth
+  } else {
+    any place in after.places { place.title.id == was.title.id and place.depth >= was.depth }
+  }
 }
 
 spec fn is_partly_lost(was: Place, after: Atlas, into: Str) -> Bool {
@@ -70,7 +77,7 @@ spec fn is_partly_lost(was: Place, after: Atlas, into: Str) -> Bool {
 
 spec fn has_happened(item: Event, before: Atlas, after: Atlas) -> Bool {
   match item.change {
-    :formed(_) => any place in after.places { is_about(item, place) and is_new(place, before) }
+    :formed(_) => any place in after.places { is_about(item, place) and is_absent(place, before) }
     :partly_lost(into) => any was in before.places {
       is_about(item, was) and is_partly_lost(was, after, into)
     }
@@ -79,19 +86,29 @@ spec fn has_happened(item: Event, before: Atlas, after: Atlas) -> Bool {
 }
 
 spec fn carries_on(was: Place, after: Atlas) -> Bool {
-  was.heir(after.regions) is some(heir)
-    and after.places[heir].title.id == was.title.id
-    and after.places[heir].depth == was.depth
+  any place in after.places { place.title.id == was.title.id and place.depth == was.depth }
+}
+
+// If its name is still on the map, that's where some of its squares are.
+fn is_followed(was: Place, after: Atlas) -> Bool {
+  region = after.region_of(was.title.id) else return true
+  was.survivors_in(after.regions, region) > 0
+}
+
+pub proof fn every_turn_can_be_told(before: Atlas, patches: [Patch]) {
+  claim if before.after(patches) returns after { before.places.all(was => is_followed(was, after)) }
 }
 
 // Setbacks come first, then new places, and then the rest.
 pub fn between(before: Atlas, after: Atlas) -> List<Event> {
+  require before.places.all(was => is_followed(was, after))
+
   // Nothing is told that didn't happen.
   claim every item in result { has_happened(item, before, after) }
 
   // Every new place is told of, and so is each that loses its name or changes its depth.
   claim every place in after.places {
-    if is_new(place, before) and place.parent is not none {
+    if is_absent(place, before) and place.parent is not none {
       any item in result { is_about(item, place) and item.change is :formed(_) }
     }
   }
@@ -101,7 +118,7 @@ pub fn between(before: Atlas, after: Atlas) -> List<Event> {
       or any item in result { is_about(item, was) and is_fate(item.change, was, after) }
   }
 
-  // So is each that's set back, even if its largest piece isn't.
+  // So is each that's set back, even if the piece with its name isn't.
   claim every was in before.places {
     if is_set_back(was, after) {
       any item in result { is_about(item, was) and item.is_setback() }
@@ -134,9 +151,15 @@ pub fn between(before: Atlas, after: Atlas) -> List<Event> {
 
 proof fn a_true_setback_sets_a_place_back(item: Event, before: Atlas, after: Atlas) {
   require has_happened(item, before, after)
+  require every was in before.places { is_followed(was, after) }
   claim if item.is_setback() {
     any was in before.places { is_set_back(was, after) }
   }
+}
+
+// The news follows a place's name, or its largest piece if the name is lost.
+fn successor(place: Place, after: Atlas) -> Size? {
+  after.region_of(place.title.id) else place.heir(after.regions)
 }
 
 fn fate_of(place: Place, after: Atlas) -> Change? {
@@ -146,17 +169,18 @@ fn fate_of(place: Place, after: Atlas) -> Change? {
     carries_on(place, after)
   }
 
-  heir = after.places[place.heir(after.regions) else return :wiped_out]
-  if heir.title.id != place.title.id { return :merged(heir.mention(), heir.depth) }
-  if heir.depth != place.depth { :moved(heir.depth) } else { none }
+  now = after.places[successor(place, after) else return :wiped_out]
+  if now.title.id != place.title.id { return :merged(now.mention(), now.depth) }
+  if now.depth != place.depth { :moved(now.depth) } else { none }
 }
 
 // Names the shallower place that a piece of this one goes to, unless the rest is set back as well.
 fn piece_lost_to(place: Place, after: Atlas) -> Text? {
+  proved require is_followed(place, after)
   claim (result is not none) == (is_set_back(place, after) and stays_as_deep(place, after))
   claim if result is some(into) { is_partly_lost(place, after, into) }
 
-  if after.places[try place.heir(after.regions)].depth < place.depth { return none }
+  if after.places[try successor(place, after)].depth < place.depth { return none }
   for region, other in after.places {
     if other.depth < place.depth and place.survivors_in(after.regions, region) > 0 {
       return other.mention()

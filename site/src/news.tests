@@ -1,6 +1,6 @@
 import random
 import ./cluster { Pose }
-import ./sketches { at, patches }
+import ./sketches { at, atlas_of, patches, specks, weathered_map }
 import ./voyage { Voyage }
 import ./wildlife
 
@@ -71,6 +71,29 @@ test "a piece of an island that's cut off and joined to the shore is a setback" 
   expect between(before, after).all(it => it.is_setback())
 }
 
+test "a lake whose larger end drains keeps its name on the smaller lake that its other end joins" {
+  before = Atlas(1).after(patches("############ #~~~~~~~~#~# ############"))
+  after = before.after(patches("~.....#..~", 1, 2))
+  expect reports(before, after) == ["Part of #2 drains into the sea.", "#3 becomes part of #2."]
+  expect between(before, after).map(it => it.is_setback()) == [true, false]
+}
+
+test "an island whose larger end joins the shore keeps its name on a smaller island" {
+  (shore, lake) = ("#".repeat(13), "#{"~".repeat(11)}#")
+  before = Atlas(1).after(patches("{shore} {lake} #~#######~#~# {lake} {shore}"))
+  after = before.after(patches("#....~..#", 2, 3))
+  expect reports(before, after) == ["Part of #3 joins #1.", "#4 becomes part of #3."]
+  expect between(before, after).map(it => it.is_setback()) == [true, false]
+}
+
+test "an island reaches the depth of the piece that has its name" {
+  ring = "####### #.....# ......# ......# ......# #.....# #######"
+  before = Atlas(1).after(patches(ring, 6, 1)).after(patches("########.#", 1, 4))
+  after = before.after(patches("# #~.# #", 6, 3))
+  expect reports(before, after)
+    == ["#4 forms on #1.", "#2 reaches depth 3.", "#3 becomes part of #2."]
+}
+
 test "the forecast counts the animals that are crowded out, though another herd grows" {
   row = "#".repeat(18)
   before = Atlas(1).after(patches(row)).after([]).after([]).after(patches(row, 1, 3))
@@ -117,6 +140,18 @@ test "a forecast names only places that are already on the map" (seed: Int) {
     for place in after.places {
       if line.contains(place.title.name) { expect before.find(place.title.id) is not none }
     }
+  }
+}
+
+test "the log tells of a place's end once if its name is lost, and otherwise never" (seed: Int) {
+  var rng = random.new(seed)
+  before = atlas_of(weathered_map(seed))
+  after = before.after(specks(edit rng, 90))
+  lines = between(before, after).map(it => it.report())
+  endings = ["becomes part of", "drains into", "is filled in", "is washed away"]
+  for was in before.places {
+    told = lines.count(line => endings.any(it => line.starts_with("{was.title.name} {it}")))
+    expect told == if after.find(was.title.id) is none { 1 } else { 0 }
   }
 }
 

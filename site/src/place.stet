@@ -61,35 +61,115 @@ pub fn Place.heir(self, changed: Regions) -> Size? {
   }
 
   if @is_sea() { return changed.of(0) }
-  var heir: Size? = none, most = 0
-  for region in 0..changed.count() {
-    invariant if heir is some(best) {
-      best < region and most == @survivors_in(changed, best) and most > 0
+  @largest_share(changed, List.filled(changed.count(), true))
+}
+
+// More of its squares are in `region` than in `other`, or as many and `region` is no later.
+pub spec fn Place.prefers(self, changed: Regions, region: Size, other: Size) -> Bool {
+  (here, there) = (@survivors_in(changed, region), @survivors_in(changed, other))
+  here > there or (here == there and region <= other)
+}
+
+// Of the regions that are open to it, returns the one that holds most of its squares.
+fn Place.largest_share(self, changed: Regions, is_open: [Bool]) -> Size? {
+  claim if result is some(best) {
+    best < is_open.size and is_open[best] and @survivors_in(changed, best) > 0
+  }
+
+  claim every region in 0..is_open.size {
+    if is_open[region] and @survivors_in(changed, region) > 0 {
+      result is some(best) and @prefers(changed, best, region)
+    }
+  }
+
+  var largest: Size? = none, most = 0
+  for region in 0..is_open.size {
+    invariant if largest is some(best) {
+      best < region and is_open[best] and most == @survivors_in(changed, best) and most > 0
     } else {
       most == 0
     }
 
+    if not is_open[region] { continue }
     survivors = @survivors_in(changed, region)
-    if survivors > most { (heir, most) = (region, survivors) }
+    if survivors > most { (largest, most) = (region, survivors) }
   }
 
-  heir
+  largest
 }
 
-// Of the places that have become this region, returns the position of the one whose name it keeps.
-pub fn keeper(places: [Place], heirs: [Size?], region: Size) -> Size? {
-  require heirs.size == places.size
-  claim if result is some(kept) { kept < places.size and heirs[kept] == region }
-  claim every i, rival in places {
-    if heirs[i] == region { result is some(kept) and not rival.outranks(places[kept]) }
+// Each name is in one region at most, which is its place's heir or has another piece of it.
+spec fn is_matching(places: [Place], changed: Regions, kept: [Size?]) -> Bool {
+  every region, keeper in kept {
+    if keeper is some(i) {
+      i < places.size
+        and (places[i].heir(changed) == region or places[i].survivors_in(changed, region) > 0)
+        and every other, rival in kept { other == region or rival != keeper }
+    }
+  }
+}
+
+// Each heir that holds a piece of this place went to one of no lower rank, or it chose a better.
+spec fn has_chosen(places: [Place], changed: Regions, kept: [Size?], i: Size) -> Bool {
+  require i < places.size
+
+  every region, keeper in kept {
+    if (any place in places { place.heir(changed) == region })
+        and (places[i].heir(changed) == region
+          or (not places[i].is_sea() and places[i].survivors_in(changed, region) > 0)) {
+      (keeper is some(k) and k < places.size and not places[i].outranks(places[k]))
+        or (places[i].heir(changed) != region and any own in 0..kept.size {
+          kept[own] == i and places[i].prefers(changed, own, region)
+        })
+    }
+  }
+}
+
+// For each region, returns the position of the place whose name it keeps, or none if it's new. The
+// heirs are the regions that keep a name, and the places choose among those in order of rank.
+pub fn keepers(places: [Place], changed: Regions) -> List<Size?> {
+  claim result.size == changed.count()
+  claim every region, keeper in result {
+    (keeper is not none) == any place in places { place.heir(changed) == region }
   }
 
-  var best: Size? = none
-  for i, rival in places {
-    if heirs[i] != region { continue }
-    if best is some(leader) and not rival.outranks(places[leader]) { continue }
-    best = i
+  claim is_matching(places, changed, result)
+  claim every i in 0..places.size { has_chosen(places, changed, result, i) }
+
+  heirs = places.map(place => place.heir(changed))
+  var is_open = List.filled_by(changed.count(), region => heirs.has(region))
+  var kept: List<Size?> = List.filled(changed.count(), none)
+  order = by_rank(places)
+  for turn, i in order {
+    invariant is_matching(places, changed, kept)
+    invariant every region, keeper in kept {
+      is_open[region] == (heirs.has(region) and keeper is none)
+        and if keeper is some(k) { heirs.has(region) and order[..turn].has(k) }
+    }
+
+    invariant every earlier in 0..turn { has_chosen(places, changed, kept, order[earlier]) }
+
+    heir = heirs[i] else continue
+    choice = if is_open[heir] { heir } else { places[i].largest_share(changed, is_open) }
+    region = choice else continue
+    kept[region] = i
+    is_open[region] = false
   }
 
-  best
+  kept
+}
+
+// The places' positions, from the highest in rank to the lowest.
+fn by_rank(places: [Place]) -> List<Size> {
+  claim every i in result { i < places.size }
+  claim every i in 0..places.size { result.has(i) }
+  claim every later, b in result {
+    every earlier in 0..later {
+      result[earlier] != b and not places[b].outranks(places[result[earlier]])
+    }
+  }
+
+  var order = List.filled_by(places.size, i => Size(i))
+  order.sort_with((a, b) => places[a].outranks(places[b]))
+  order
 }

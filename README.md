@@ -17,7 +17,8 @@ been tried in Chromium.
 Pick one of your three clusters, turn or flip it, and lay it anywhere. It replaces what's under it.
 The line below the map tells you first what it would form, merge or drain. It says "Careful!" if a
 place would be wiped out, or any piece of one brought nearer to the sea. Mergers at one depth, and
-shrinking, show their cost without that.
+shrinking, show their cost without that. Each level has its own color. Water is always blue and land
+never is, even in a place that the warning has outlined in red.
 
 - **Mouse:** click to place, and right-click to turn. A pen is a mouse.
 - **Touch:** tap or drag to aim, and then press Place.
@@ -117,6 +118,7 @@ first impossible move.
 - That a saved voyage comes back the same. One of 161 moves, which plays every shape in all eight
   poses, is held to its map, names and wonder after each move. **If long_voyage.tests fails, the change
   would rewrite the maps that people have saved.**
+- That water is blue, land isn't and levels differ. Those colors are read from the style sheets.
 - That the smoothed shores show each square as the right place.
 - All that the page shows and does: mouse, touch and keys, the tree, the guide, saving, two tabs at
   once, a tab that has fallen behind, and the layout at five sizes. The census is read back at depth 7,

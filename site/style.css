@@ -20,18 +20,18 @@
 h2 { font-family: var(--font-heading); }
 body { background: var(--sea); }
 
-/* Each level has its own colors, which drift further from nature with depth. */
+/* Each level has its own colors. Lakes are ever darker blues, and land is anything but blue. */
 .depth-0 { --ground: var(--sea); --beach: #f3e3b0; }
 .depth-1 { --ground: #74b05c; --beach: #f3e3b0; --plant: #3f8048; }
-.depth-2 { --ground: #2fa9b8; --beach: #f3e3b0; }
+.depth-2 { --ground: #2bb8dc; --beach: #f3e3b0; }
 .depth-3 { --ground: #d3c04c; --beach: #fff3c9; --plant: #9a8f25; }
-.depth-4 { --ground: #3a78d0; --beach: #fff3c9; }
+.depth-4 { --ground: #268ee0; --beach: #fff3c9; }
 .depth-5 { --ground: #ec8f4d; --beach: #ffe6c7; --plant: #bf5530; }
-.depth-6 { --ground: #6349bb; --beach: #ffe6c7; }
+.depth-6 { --ground: #1a63d8; --beach: #ffe6c7; }
 .depth-7 { --ground: #ee7fae; --beach: #ffe3f1; --plant: #b9488a; }
-.depth-8 { --ground: #73205f; --beach: #ffe3f1; }
-.depth-9 { --ground: #8ee8cd; --beach: #f0fffa; --plant: #45ab9c; }
-.depth-10 { --ground: #141338; --beach: #f0fffa; }
+.depth-8 { --ground: #0b43a0; --beach: #ffe3f1; }
+.depth-9 { --ground: #b38d70; --beach: #fffaf0; --plant: #7d5638; }
+.depth-10 { --ground: #032a58; --beach: #f0fffa; }
 .depth-11 { --ground: #ffd23f; --beach: #ffffff; --plant: #e09a16; }
 
 .tile-land { fill: #6aad4b; }

@@ -9,7 +9,9 @@
 
 .promised, .threatened { fill-rule: evenodd; stroke-width: 3; stroke-dasharray: 8 6; }
 .promised { fill: #fff3b855; stroke: white; }
-.threatened { fill: #ff3b2470; stroke: #9c2a1e; }
+
+/* Most of the red is on the shore, since a stronger wash would make water look like land. */
+.threatened { fill: #ff3b241c; stroke: #f0200c; stroke-width: 7; stroke-dasharray: 14 5; }
 
 .held { filter: drop-shadow(0 4px 5px #04222e99); }
 .held .tile { fill-opacity: 0.85; stroke: white; stroke-width: 2.5; }

@@ -1,4 +1,4 @@
-import test_tabs { css, wait }
+import test_tabs { BrowserTab, css, wait }
 import ./playing { close_the_bay, drain_the_lake, open_game, open_long_voyage, play_long_move }
 
 with test_tabs
@@ -62,4 +62,32 @@ test "an animal's page gives away neither its name nor its note until it's sight
   tab.click("Depth 3: Not yet sighted")
   expect tab.texts(css(".entry h2, .entry p"))
     == ["Not yet sighted", "Its home is an island in a lake on an island. Each is worth 4 wonder."]
+}
+
+fn sight(tab: BrowserTab, deepest: Int) {
+  tab.store(:local, "records", "\{\"deepest\":{deepest},\"best_score\":0}")
+  expect tab.texts(css("#sighted")) == ["{deepest + 1} of 12"]
+}
+
+// The twelve tiles and the hint are inside the panel and on the screen, and none covers another.
+fn expect_whole_guide(tab: BrowserTab, width: Int, height: Int) {
+  tab.resize(width, height)
+  panel = tab.bounding_box(css(".guide"))
+  expect panel.y >= 0.0 and panel.y + panel.height <= F64(height)
+  boxes = tab.bounding_boxes(css(".species .portrait, .rumor"))
+  expect boxes.size == 13
+  expect boxes[..12].all(tile => tile.width >= 40.0 and tile.height >= 40.0)
+  for i, box in boxes {
+    expect panel.x <= box.x and box.x + box.width <= panel.x + panel.width
+    expect panel.y <= box.y and box.y + box.height <= panel.y + panel.height
+    expect boxes[..i].all(it => it.x + it.width <= box.x or it.y + it.height <= box.y)
+  }
+}
+
+test "the whole guide shows on a laptop" {
+  tab = open_game()
+  for deepest in [2, 7, 10] {
+    sight(tab, deepest)
+    for height in [768, 650] { expect_whole_guide(tab, 1366, height) }
+  }
 }

@@ -91,3 +91,12 @@ test "the whole guide shows on a laptop" {
     for height in [768, 650] { expect_whole_guide(tab, 1366, height) }
   }
 }
+
+test "the whole guide shows beside the map in any window from 650 high, with its longest hint" {
+  set_time_limit(120s)
+  tab = open_game()
+  sight(tab, 10)
+  for width in [1153, 1280, 1440, 1920] {
+    for height in [650, 720, 721, 800, 900, 1080] { expect_whole_guide(tab, width, height) }
+  }
+}

@@ -123,6 +123,7 @@ first impossible move.
 - All that the page shows and does: mouse, touch and keys, the tree, the guide, saving, two tabs at
   once, a tab that has fallen behind, and the layout at five sizes. The census is read back at depth 7,
   and the score, the tree, the guide and the animals at depth 11.
+- That the whole field guide and its hint show without scrolling, in windows from 1153 by 650 up.
 
 Depths are also compared with a separate model, which counts the shores between a square and the sea,
 and names with one that lets the old places choose in turn.

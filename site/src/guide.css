@@ -1,12 +1,15 @@
+/* The tiles are square if there's room, and otherwise give up height so that the hint shows. */
 .species {
   display: grid;
   grid-template-columns: repeat(auto-fill, minmax(4.2rem, 1fr));
+  grid-auto-rows: minmax(0, 1fr);
   gap: 6px;
+  min-height: 8.5rem;
 }
 
 .species button { position: relative; display: block; padding: 0; transition: scale 120ms; }
 .species button:hover { scale: 1.05; }
-.species :global(.portrait) { width: 100%; border-radius: var(--radius); }
+.species :global(.portrait) { width: 100%; height: 100%; border-radius: var(--radius); }
 
 .species span {
   position: absolute;

@@ -25,6 +25,8 @@ never is, even in a place that the warning has outlined in red.
 - **Keys:** 1, 2 and 3 choose a cluster and go to the map, where the arrows aim and Enter places.
   R turns, F flips and Ctrl+Z undoes.
 
+The family tree has a line from each parent to its children, and each place's wonder beside its name.
+
 Your score, called wonder, is what all the animals on the map are worth. A place starts with one
 animal and gains one each move. Every six squares make room for one more, up to four. The score is
 recorded after 40 moves, and then you may keep building. Everyone's deal is the same on the same
@@ -120,9 +122,9 @@ first impossible move.
   would rewrite the maps that people have saved.**
 - That water is blue, land isn't and levels differ. Those colors are read from the style sheets.
 - That the smoothed shores show each square as the right place.
-- All that the page shows and does: mouse, touch and keys, the tree, the guide, saving, two tabs at
-  once, a tab that has fallen behind, and the layout at five sizes. The census is read back at depth 7,
-  and the score, the tree, the guide and the animals at depth 11.
+- All that the page shows and does: mouse, touch and keys, the tree and its lines, the guide, saving,
+  two tabs at once, a tab that has fallen behind, and the layout at five sizes. The census is read back
+  at depth 7, and the score, the tree, the guide and the animals at depth 11.
 - That the whole field guide and its hint show without scrolling, in windows from 1153 by 650 up.
 
 Depths are also compared with a separate model, which counts the shores between a square and the sea,

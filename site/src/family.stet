@@ -35,10 +35,26 @@ fn branch(atlas: Atlas, region: Size) -> Item {
 
 fn generations(item: Item) -> Int { 1 + (item.children.map(generations).max() else 0) }
 
+// For each row's id, the depths of the ancestors whose lines go on past it, to a later child.
+fn passing_lines(item: Item, depth: Int = 0) -> Map<Text, List<Int>> {
+  var rows = Map<Text, List<Int>>()
+  rows[item.id] = []
+  for i, child in item.children {
+    is_last = i == item.children.size - 1
+    for id, deeper in passing_lines(child, depth + 1) {
+      rows[id] = if is_last { deeper } else { deeper + [depth] }
+    }
+  }
+
+  rows
+}
+
 pub view FamilyTree() {
   // It's the closed branches that are remembered, so that each new one is open.
   var closed = List<Text>()
   live atlas = game.current.atlas
+  live root = branch(@atlas, sea)
+  live passing = passing_lines(@root)
   live ids = @atlas.places.map(place => "{place.title.id}")
   live parents = @atlas.places.filter_map(place => place.parent.map(region => @ids[region]))
 
@@ -50,10 +66,12 @@ pub view FamilyTree() {
   }
 
   <h2>"Family tree " <small id="tally">{news.tally(@atlas)}</small></h2>
+  <p class="headings"><span>"Place"</span> <span>"Wonder"</span></p>
   <tree_view.Tree
     class="family"
+    style.--deepest={max(1, @atlas.deepest().depth)}
     label="Family tree"
-    items={[branch(@atlas, sea)]}
+    items={[@root]}
     selects_branches={true}
     selected={@picked_id}
     on.select={@picked_id = value}
@@ -61,11 +79,21 @@ pub view FamilyTree() {
     on.open={@closed = @parents.filter(id => not value.has(id))}
   >
     view text(row) {
+      if @passing.get(row.id) is some(passing) { <Lines row={row} passing={passing}/> }
       <Portrait species={wildlife.species_at(row.depth)}/>
       <tree_view.Label row={row}/>
     }
   </tree_view.Tree>
   if @picked is some(place) { <Details place={place} turn={@atlas.turn}/> }
+}
+
+// A parent's line starts as a stem below its arrow, and reaches each of its children by an elbow.
+view Lines(row: tree_view.Row, passing: [Int]) {
+  for depth in passing { <i class="line" style.--level={depth}></i> }
+  if row.depth > 0 {
+    <i class="line elbow" class.to-leaf={row.is_open is none} style.--level={row.depth - 1}></i>
+  }
+  if row.is_open == true { <i class="line stem" style.--level={row.depth}></i> }
 }
 
 view Details(place: Place, turn: Size) {

@@ -1,4 +1,4 @@
-import test_tabs { BrowserTab, css }
+import test_tabs { BoundingBox, BrowserTab, css }
 import ./long_voyage
 import ./wildlife { Species }
 import ./playing {
@@ -146,4 +146,81 @@ test "every name fits its own row, at the narrowest of each layout" {
       }
     }
   }
+}
+
+test "the column of numbers is headed as wonder" {
+  tab = open_game()
+  heading = tab.bounding_box(css(".headings span", text: "Wonder"))
+  number = tab.bounding_box(css("[role=treeitem] span", text: "2"))
+  expect heading.y + heading.height <= number.y
+  expect (heading.x + heading.width - number.x - number.width).abs() <= 2.0
+}
+
+fn spans(box: BoundingBox, y: F64) -> Bool { box.y <= y <= box.y + box.height }
+
+// Reads the lines back from where they are on the screen.
+fn drawn_lines(tab: BrowserTab) -> Text {
+  lines = tab.bounding_boxes(css(".family .line"))
+  columns = Set.of(lines.map(line => line.x.round().to_int_clamped(0, 9999)).sorted())
+  labels = tab.texts(css("[role=treeitem]"))
+  var drawn = List<Text>()
+  for i, row in tab.bounding_boxes(css("[role=treeitem]")) {
+    var marks = ""
+    for x in columns {
+      here = lines.filter(line => line.x.round() == F64(x))
+      from_above = here.count(line => spans(line, row.y + 0.5))
+      goes_down = here.any(line => spans(line, row.y + row.height - 0.5))
+      marks.add(match (from_above, goes_down) {
+        (0, false) => " "
+        (0, true) => "┐"
+        (_, false) => "└"
+        (1, true) => "│"
+        (_, true) => "├"
+      })
+    }
+
+    drawn.push("{marks.trim_end()} {labels[i]}")
+  }
+
+  drawn.join("\n")
+}
+
+test "a line joins each row to its parent, past the deepest branch" {
+  tab = open_long_voyage(160)
+  tab.resize(1280, 800)
+  expect drawn_lines(tab) == """
+    ┐ The Sea
+    ├┐ Dapplemoor Holm 4
+    │├┐ Lake Dapplestead 8
+    ││└┐ Ivyness Garden 16
+    ││ └┐ Loch Vespervale 32
+    ││  └┐ Misthaven Eyot 60
+    ││   └┐ Loch Willowcombe 100
+    ││    └┐ Alderhaven Island 160
+    ││     └┐ Elderwyn Pool 280
+    ││      └┐ Sorrelhaven Cay 360
+    ││       └┐ Hazelstead Mere 400
+    ││        └ Cindervale Eyot 350
+    │└ Emberhollow Water 2
+    ├ Elderdell Island 1
+    └ Fenbourne Island 1
+    """
+}
+
+test "the lines follow a move, and a closed branch has none below it" {
+  tab = open_game()
+  tab.resize(1280, 800)
+  pick(tab, "Isle of Amberford 1")
+  tab.press("left")
+  close_the_bay(tab)
+  expect drawn_lines(tab) == """
+    ┐ The Sea
+    ├┐ Pebblestead Island 2
+    │└┐ Loch Willowness 2
+    │ └ Cinderhaven Island 4
+    ├ Isle of Amberford 2
+    ├ Isle of Ivyvale 1
+    ├ Fencombe Holm 2
+    └ Isle of Larkwyn 2
+    """
 }

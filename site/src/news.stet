@@ -130,8 +130,6 @@ pub fn between(before: Atlas, after: Atlas) -> List<Event> {
     if item.is_setback() {
       any was in before.places { is_set_back(was, after) }
     }
-  } by {
-    a_true_setback_sets_a_place_back(item, before, after)
   }
 
   var events = List<Event>()
@@ -147,14 +145,6 @@ pub fn between(before: Atlas, after: Atlas) -> List<Event> {
   }
 
   events.sorted_by(it => not it.is_setback())
-}
-
-proof fn a_true_setback_sets_a_place_back(item: Event, before: Atlas, after: Atlas) {
-  require has_happened(item, before, after)
-  require every was in before.places { is_followed(was, after) }
-  claim if item.is_setback() {
-    any was in before.places { is_set_back(was, after) }
-  }
 }
 
 // The news follows a place's name, or its largest piece if the name is lost.

@@ -42,7 +42,6 @@ proof fn only_it_becomes_that_region(
   if i == before {
     first = atlas.regions.firsts[i]
     prove range_list(0, square_count)[first] == first
-    prove place.squares.has(first)
     prove place.survivors_in(changed, region) > 0
   } else {
     prove place.survivors_in(changed, region) == 0

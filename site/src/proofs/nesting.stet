@@ -41,6 +41,7 @@ proof fn a_shore_has_no_ends(regions: Regions, shore: Shore, top_left: Square) {
   claim (crosses(regions, shore, a, b) != crosses(regions, shore, c, d))
     == (crosses(regions, shore, a, c) != crosses(regions, shore, b, d))
 
+  // Each of the four squares has its region's terrain, which settles which of them join.
   a_region_has_one_terrain(regions, a)
   a_region_has_one_terrain(regions, b)
   a_region_has_one_terrain(regions, c)

@@ -41,6 +41,39 @@ missed another's moves catches up with them, in place of the step that you asked
 every move's news, however long the voyage. Loading replays every move and draws that whole log, which
 takes about a second for 500 moves, and four for 2,000.
 
+## The chart room, and links
+
+A chart is a voyage's deal and moves, without any that are undone. A deal from 0 to 99,999 is named by
+its date, like "8 January 2027", and any other like "Deal 123456789".
+
+- **Keeping.** Before a voyage that has a move is replaced, it's kept as a chart. "Chart room" lists the
+  charts, latest kept first, the same in every tab. Each shows a small map, its deal, moves, depth and
+  wonder, and its wonder after move 40 if it got that far. Keeping the same deal and moves again only
+  brings that chart to the top.
+- **Resume** takes a chart out of the room and makes it the voyage, with the hand and undos that it had
+  when last kept, and no redo. That's a swap, so it works in a full room. **Sail this deal** starts a
+  chart's deal afresh, and leaves the chart. **Delete** asks first.
+- **The room holds 30 charts,** and never drops one to make space. If it's full, or the browser won't
+  save, nothing changes and the page says why. Where a voyage was to be replaced, you may then go on
+  and lose it. A tab that has missed another's moves catches up, in place of replacing the voyage.
+- **View** shows a chart at full size, with its figures, animals, family tree and log. It opens at the
+  last move, and you can step or jump to any other, from 0 on, by the buttons, the slider, the move's
+  number, or ←, →, Home and End. Nothing can be placed, undone or earned there. "Back to my voyage"
+  returns to yours, with its undo and redo.
+- **Copy link** is on the voyage and on every chart, and "Copy result" has the deal and the link too. A
+  link holds the whole chart, and needs no server. For 40 moves it adds at most 300 characters to the
+  page's address, and beyond 1,000 moves there's none.
+- **Opening a link** views its chart, and "Keep" puts that in the room, marked "Shared". A shared chart
+  can't be resumed. One that's also been kept from your own voyage, before or after, is your own. A link
+  that's cut short, can't be read, or has an impossible move or too many, is refused whole.
+
+So these always hold:
+
+- No chart, and no replaced voyage that has a move, is lost unless the player agrees to lose it.
+- A chart that's resumed, viewed or opened from its link has just the map, names, wonder and log that
+  it had when played.
+- Viewing or keeping someone else's chart never changes the voyage, the field guide or the best score.
+
 ## The rules that it keeps
 
 1. Land joins at corners, and water joins only along edges.

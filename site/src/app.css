@@ -42,7 +42,7 @@ nav button:hover { background: #ffffff33; }
 .records {
   grid-area: records;
   display: grid;
-  grid-template: minmax(0, 1fr) auto / minmax(0, 1fr);
+  grid-template: auto minmax(0, 1fr) auto / minmax(0, 1fr);
   gap: 12px;
 }
 

@@ -12,7 +12,7 @@ import ./hand { Hand }
 import ./harbor { Harbor }
 import ./help { Help }
 import ./logbook { Logbook }
-import ./status { Figures, Lookout }
+import ./status { Deal, Figures, Lookout }
 import ./voyage { Slot }
 
 type Action = choose(Slot) | turn | flip | undo | redo
@@ -66,6 +66,7 @@ view Page() {
       <Lookout/>
     </section>
     <div class="records">
+      <Deal/>
       <section class="panel"><FamilyTree/></section>
       <section class="logbook panel"><Logbook/></section>
     </div>

@@ -1,5 +1,5 @@
-import test_tabs { css }
-import ./playing { close_the_bay, hold, open_game, open_long_voyage }
+import test_tabs { css, open_blank_tab }
+import ./playing { close_the_bay, hold, load, open_game, open_long_voyage }
 
 with test_tabs
 
@@ -12,6 +12,16 @@ test "the help's pictures show what their captions say" {
   expect depths == [[1, 1, 0], [1, 1, 1], [2, 0, 0]]
   tab.click("Back to the map")
   expect tab.count(css("dialog")) == 0
+}
+
+test "the voyage shows its deal, as the same date in any time zone" {
+  tab = open_blank_tab()
+  tab.set_time_zone(each("Pacific/Honolulu", "Pacific/Kiritimati"))
+  load(tab, [], seed: 20_821)
+  tab.visit("/")
+  expect tab.texts(css("#deal")) == ["3 January 2027"]
+  load(tab, [], seed: 123_456_789)
+  expect tab.texts(css("#deal")) == ["Deal 123456789"]
 }
 
 test "the map and the hand are on the screen together, from a phone to a desktop" {

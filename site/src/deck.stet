@@ -1,6 +1,7 @@
 // The clusters, and the order in which a seed deals them. A saved voyage is only a seed and its
 // moves, so changing a shape or the opening here changes every voyage that's been saved.
 import random
+import time
 import ./cluster { Cluster, Pose }
 import ./grid { Patch }
 
@@ -32,6 +33,16 @@ pub fn deal(seed: Int, number: Size) -> Shape {
   var rng = random.stream(seed, number / Shape.all.size)
   rng.sample(Shape.all, Shape.all.size)[number % Shape.all.size]
 }
+
+// A day's seed is its number, counting from 1 January 1970.
+pub fn name_of(seed: Int) -> Text {
+  if seed < 0 or seed > 99_999 { return "Deal {seed}" }
+  date = time.Date.from_day_number(seed)
+  "{date.day} {time.month_names[date.month - 1]} {date.year}"
+}
+
+expect [0, 20_826, 99_999].map(name_of) == ["1 January 1970", "8 January 2027", "16 October 2243"]
+expect [-1, 100_000, 123_456_789].map(name_of) == ["Deal -1", "Deal 100000", "Deal 123456789"]
 
 // There's a ring to close at once, the start of another outside it, and a lake to show the idea.
 const opening_sketch = """

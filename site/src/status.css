@@ -10,6 +10,9 @@
 .figures dt { color: var(--faded-ink); font-size: 0.75rem; }
 .figures dd { margin: 0; font: 700 1.7rem/1.1 var(--font-heading); font-variant-numeric: lining-nums; }
 
+.deal { display: flex; align-items: center; justify-content: space-between; gap: 8px; color: var(--paper); }
+.deal p { margin: 0; font: 700 1.1rem/1.2 var(--font-heading); }
+
 /* Its height is fixed, so that the map doesn't move under the pointer as the words change. */
 .lookout {
   display: flex;

@@ -1,5 +1,6 @@
 // The figures for the voyage, and a line about the move that's being made.
 import ./aim
+import ./deck
 import ./game
 import ./news
 import ./voyage { Outcome }
@@ -15,6 +16,12 @@ pub view Figures() {
       <div><dt>"Free play"</dt><dd>"∞"</dd></div>
     }
   </dl>
+}
+
+pub view Deal() {
+  <div class="deal">
+    <p id="deal">{deck.name_of(game.current.seed)}</p>
+  </div>
 }
 
 pub view Lookout() {

@@ -1,4 +1,5 @@
 import icons { Icon }
+import widgets/dialog
 import widgets/shortcuts { Command }
 import widgets/toasts
 import widgets/tooltips
@@ -78,6 +79,7 @@ view Page() {
     } else if game.shows_ending {
       <Ending on.close={game.dismiss_ending()} on.restart={@is_in_harbor = true}/>
     }
+    <dialog.ConfirmDialog/>
     <toasts.ToastList/>
     <tooltips.Tooltips/>
   </main>

@@ -29,6 +29,7 @@ var session = replay(@saved.value)
 var is_ending_unread = @session.voyage.is_at_finish()
 
 pub live current = @session.voyage
+pub live fixed_moves = @session.fixed_moves
 pub live can_undo = @session.history.can_undo()
 pub live can_redo = @session.history.can_redo()
 pub live deepest_seen = @records.value.deepest
@@ -85,7 +86,7 @@ task catch_up { update_records() }
 
 // Moves that this tab hasn't heard of are never saved over. It takes up that voyage instead, and
 // returns false.
-fn save() -> ignorable Bool {
+pub fn save() -> ignorable Bool {
   (known, ours) = (@saved.value, @session.to_saved())
   is_behind = @saved.change(newest => {
     if newest != known and not newest.moves.is_empty() { return true }

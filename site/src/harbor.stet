@@ -1,12 +1,15 @@
 // The dialog that starts a new voyage.
 import widgets/dialog
-import ./aim
+import ./archive
+import ./course { Course }
 import ./game
+import ./sailing
 
 pub view Harbor(on.close) {
+  task look_for_space { archive.refresh() }
+
   fn set_sail(seed: Int) {
-    game.start(seed)
-    aim.reset()
+    _ = await sailing.start(seed)
     on.close()
   }
 
@@ -20,12 +23,16 @@ pub view Harbor(on.close) {
         <p>"Your best voyage found {game.best_score.with_commas()} wonder."</p>
       }
       if not game.current.moves.is_empty() {
-        <p><b>"The map that you've made will be lost."</b></p>
+        if archive.shelved.has_space_for(Course(game.current)) {
+          <p><b>"The map that you've made will be kept in the chart room."</b></p>
+        } else {
+          <p><b>"To keep the map that you've made, first make space in the chart room."</b></p>
+        }
       }
       <div class="row">
         <button on.click={on.close()}>"Stay here"</button>
-        <button on.click={set_sail(Random.below(1_000_000_000))}>"Random deal"</button>
-        <button class="primary" on.click={set_sail(game.todays_seed())}>"Today's deal"</button>
+        <button on.click={await set_sail(Random.below(1_000_000_000))}>"Random deal"</button>
+        <button class="primary" on.click={await set_sail(game.todays_seed())}>"Today's deal"</button>
       </div>
     </div>
   </dialog.Dialog>

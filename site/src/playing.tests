@@ -2,8 +2,10 @@
 // and a cove.
 import json
 import test_tabs { BrowserTab, css, open_tab }
+import ./cluster { Pose }
 import ./long_voyage
-import ./voyage { Move }
+import ./room { KeptChart, Room }
+import ./voyage { Move, Voyage }
 
 pub fn load(tab: BrowserTab, moves: [Move], seed: Int = 0) {
   tab.store(:local, "voyage", "\{\"seed\":{seed},\"moves\":{json.encode(moves)}}")
@@ -66,3 +68,28 @@ pub fn drain_the_lake(tab: BrowserTab) { lay(tab, 2, 11, 9) }
 pub fn figures(tab: BrowserTab) -> Text { tab.texts(css(".figures dd")).join(" ") }
 
 pub fn lookout(tab: BrowserTab) -> Text { tab.texts(css("#lookout")).join("") }
+
+pub const bay_move = Move { slot: 0, pose: Pose {}, column: 11, row: 14 }
+
+pub fn open_bay() -> BrowserTab { open_game([bay_move]) }
+
+pub fn ask_for(tab: BrowserTab, deal: Str) {
+  tab.click("New voyage")
+  tab.click(deal)
+}
+
+// Fills the room with the player's own charts of one move. The latest is on seed 1, and the oldest on 30.
+pub fn fill_room(tab: BrowserTab) {
+  var full = Room()
+  for seed in reverse 1..=30 {
+    var played = Voyage(seed)
+    expect played.play(bay_move) and full.keep(KeptChart(played, :own(0)))
+  }
+
+  tab.store(:local, "charts", full.to_saved())
+}
+
+// Each saved chart's seed and its number of moves.
+pub fn saved_charts(tab: BrowserTab) -> List<(Int, Int)> {
+  Room(tab.stored(:local, "charts") else "").charts.map(it => (it.course.seed, it.course.moves.size))
+}

@@ -1,0 +1,33 @@
+// The chart room as the browser remembers it. This isn't a storage.slot, since a slot holds on to a
+// change that it couldn't save, and here a change is either saved or not made.
+import storage
+import ./room { KeptChart, Room }
+
+const storage_key = "charts"
+
+pub table Refusal | reason: Str {
+  full            | "The chart room is full."
+  unsaved         | "The map couldn't be kept, because this browser won't save it."
+}
+
+// It isn't read until it's needed, so that a full room doesn't slow loading.
+pub var shelved = Room()
+
+live other_tabs = storage.watch(storage_key, on.outside_change: refresh())
+
+// Every change begins with this, since a tab may have missed another's.
+pub fn refresh() { @shelved = Room(Storage.get(:local, storage_key) else "") }
+
+fn save(take changed: Room) -> Bool {
+  if changed == @shelved { return true }
+  if not Storage.set(:local, storage_key, changed.to_saved()) { return false }
+  @shelved = changed
+  true
+}
+
+pub fn keep(chart: KeptChart) {
+  refresh()
+  var changed = copy @shelved
+  if not changed.keep(chart) { fail Refusal.full }
+  if not save(changed) { fail Refusal.unsaved }
+}

@@ -19,7 +19,7 @@ main {
 h1 { margin: 0; font-size: 1.6rem; line-height: 1.1; text-align: center; color: inherit; }
 h1 em { color: #ffdf80; font-weight: 400; }
 nav { display: flex; gap: 6px; }
-nav button { flex: auto; padding-inline: 9px; background: #ffffff1c; color: inherit; font-size: 0.8rem; }
+nav button { flex: auto; padding-inline: 4px; background: #ffffff1c; color: inherit; font-size: 0.8rem; }
 nav button:hover { background: #ffffff33; }
 
 .panel {
@@ -46,6 +46,11 @@ nav button:hover { background: #ffffff33; }
   gap: 12px;
 }
 
+/* Three buttons have room for their words or their icons, but not for both. */
+@media (width > 72rem) {
+  nav :global(svg) { display: none; }
+}
+
 /* Without room for three columns, the map stays put while the panels scroll beside it. */
 @media (max-width: 72rem) {
   main {
@@ -62,7 +67,7 @@ nav button:hover { background: #ffffff33; }
   }
 
   .masthead { display: flex; align-items: center; justify-content: space-between; }
-  h1 { font-size: 1.35rem; }
+  h1 { font-size: min(1.35rem, 5.2vw); }
   nav span { display: none; }
   nav button { min-width: 2.5rem; }
   .waters { position: sticky; top: 0; align-self: start; margin-top: -8px; font-size: 0.8rem; }

@@ -4,7 +4,9 @@ import widgets/shortcuts { Command }
 import widgets/toasts
 import widgets/tooltips
 import ./aim
+import ./archive
 import ./board { Board }
+import ./chart_room { ChartRoom }
 import ./ending { Ending }
 import ./family { FamilyTree }
 import ./game
@@ -15,6 +17,9 @@ import ./help { Help }
 import ./logbook { Logbook }
 import ./status { Deal, Figures, Lookout }
 import ./voyage { Slot }
+
+// A chart leaves the room only if the player agrees to lose it.
+claim before archive.remove(_) { dialog.confirm returned true }
 
 type Action = choose(Slot) | turn | flip | undo | redo
 
@@ -44,6 +49,7 @@ fn perform(wanted: Action) {
 view Page() {
   var listener = shortcuts.Listener()
   var is_in_harbor = false
+  var is_in_chart_room = false
   var shows_help = false
 
   <main class="light" on.keydown={if @listener.press(event, commands) is some(id) { perform(id) }}>
@@ -52,6 +58,9 @@ view Page() {
       <nav>
         <button aria-label="How to play" on.click={@shows_help = true}>
           <Icon name={icons.circle_question_mark}/><span>"How to play"</span>
+        </button>
+        <button aria-label="Chart room" on.click={@is_in_chart_room = true}>
+          <Icon name={icons.map}/><span>"Chart room"</span>
         </button>
         <button aria-label="New voyage" on.click={@is_in_harbor = true}>
           <Icon name={icons.sailboat}/><span>"New voyage"</span>
@@ -76,6 +85,8 @@ view Page() {
       <Help on.close={@shows_help = false}><shortcuts.Sheet commands={commands}/></Help>
     } else if @is_in_harbor {
       <Harbor on.close={@is_in_harbor = false}/>
+    } else if @is_in_chart_room {
+      <ChartRoom on.close={@is_in_chart_room = false}/>
     } else if game.shows_ending {
       <Ending on.close={game.dismiss_ending()} on.restart={@is_in_harbor = true}/>
     }

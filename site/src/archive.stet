@@ -1,6 +1,7 @@
 // The chart room as the browser remembers it. This isn't a storage.slot, since a slot holds on to a
 // change that it couldn't save, and here a change is either saved or not made.
 import storage
+import ./course { Course }
 import ./room { KeptChart, Room }
 
 const storage_key = "charts"
@@ -30,4 +31,12 @@ pub fn keep(chart: KeptChart) {
   var changed = copy @shelved
   if not changed.keep(chart) { fail Refusal.full }
   if not save(changed) { fail Refusal.unsaved }
+}
+
+// Returns false if the browser won't save, and then the chart is still there.
+pub fn remove(unwanted: Course) -> Bool {
+  refresh()
+  var changed = copy @shelved
+  changed.remove(unwanted)
+  save(changed)
 }

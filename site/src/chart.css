@@ -18,6 +18,9 @@
   from { fill: white; }
 }
 
+.small-map { display: block; width: 100%; border-radius: var(--radius); background: var(--sea); }
+.small-map path { fill: var(--ground); stroke: var(--beach); stroke-width: 3; }
+
 .graticule { fill: none; stroke: #ffffff1f; }
 
 .picked { fill: #ffffff38; fill-rule: evenodd; stroke: white; stroke-width: 6; }

@@ -34,6 +34,17 @@ pub view Chart(children: view()) {
   </svg>
 }
 
+pub view SmallMap(atlas: Atlas) {
+  <svg class="small-map" viewBox="0 0 {extent} {extent}" role="img" aria-label="A small map">
+    for region, place in atlas.places key region {
+      if not place.is_sea() {
+        outline = shoreline.smoothed(shoreline.outline_of(atlas, region))
+        <path class="depth-{place.depth}" d={shoreline.path(outline)}/>
+      }
+    }
+  </svg>
+}
+
 // A parent comes before its children in the atlas, so each is painted over the one that surrounds
 // it.
 pub view Shores(atlas: Atlas) {

@@ -93,3 +93,27 @@ pub fn fill_room(tab: BrowserTab) {
 pub fn saved_charts(tab: BrowserTab) -> List<(Int, Int)> {
   Room(tab.stored(:local, "charts") else "").charts.map(it => (it.course.seed, it.course.moves.size))
 }
+
+// What the open chart room says of each chart.
+pub fn cards(tab: BrowserTab) -> List<Text> {
+  List.filled_by(
+    tab.count(css(".kept")),
+    i => tab.texts(css(".kept:nth-child({i + 1}) .facts > *")).join(" | "),
+  )
+}
+
+// Opens the chart room, reads it and closes it.
+pub fn room_listing(tab: BrowserTab) -> List<Text> {
+  tab.click("Chart room")
+  listing = cards(tab)
+  tab.click("Close the chart room")
+  listing
+}
+
+// The room has to be open, and its charts are counted from 1.
+pub fn press_on_card(tab: BrowserTab, number: Int, button: Str) {
+  tab.click(css(".kept:nth-child({number}) button", text: button))
+}
+
+pub const bay_card = "1 January 1970 | 1 move, depth 3 | 17 wonder"
+pub const long_card = "3 January 2027 | 160 moves, depth 11 | 1,774 wonder | 208 after move 40"

@@ -18,8 +18,10 @@ import ./logbook { Logbook }
 import ./status { Deal, Figures, Lookout }
 import ./voyage { Slot }
 
-// A chart leaves the room only if the player agrees to lose it.
-claim before archive.remove(_) { dialog.confirm returned true }
+// A chart leaves the room only if the player agrees to lose it, or it's been saved as the voyage.
+claim before archive.remove(gone) {
+  dialog.confirm returned true or game.resume(charted: gone) returned true
+}
 
 type Action = choose(Slot) | turn | flip | undo | redo
 

@@ -26,10 +26,10 @@ fn save(take changed: Room) -> Bool {
   true
 }
 
-pub fn keep(chart: KeptChart) {
+pub fn keep(chart: KeptChart, is_swap: Bool = false) {
   refresh()
   var changed = copy @shelved
-  if not changed.keep(chart) { fail Refusal.full }
+  if not changed.keep(chart, is_swap) { fail Refusal.full }
   if not save(changed) { fail Refusal.unsaved }
 }
 
@@ -40,3 +40,6 @@ pub fn remove(unwanted: Course) -> Bool {
   changed.remove(unwanted)
   save(changed)
 }
+
+// Takes back a swap that couldn't be finished. If even that can't be saved, the room has a chart too many, and has lost none.
+pub fn go_back_to(before: Room) { _ = save(before) }

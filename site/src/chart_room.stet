@@ -6,7 +6,7 @@ import ./archive
 import ./chart { SmallMap }
 import ./deck
 import ./room { KeptChart, capacity }
-import ./sailing
+import ./sailing { Heading }
 import ./voyage
 
 pub view ChartRoom(on.close) {
@@ -38,6 +38,10 @@ view Card(kept: KeptChart, on.leave) {
   live moves = "{kept.course.moves.size.with_noun("move", "moves")}"
   live summary = kept.summary
 
+  fn set_out(heading: Heading) {
+    if await sailing.set_out(heading) { await on.leave() }
+  }
+
   fn delete() {
     is_sure = await dialog.confirm(
       "Delete this chart?",
@@ -63,9 +67,10 @@ view Card(kept: KeptChart, on.leave) {
       }
     </div>
     <div class="choices">
-      <button on.click={if await sailing.start(kept.course.seed) { await on.leave() }}>
-        "Sail this deal"
-      </button>
+      if kept.source is :own(_) {
+        <button on.click={await set_out(:resumed(kept.course))}>"Resume"</button>
+      }
+      <button on.click={await set_out(:deal(kept.course.seed))}>"Sail this deal"</button>
       <button on.click={await delete()}>"Delete"</button>
     </div>
   </li>

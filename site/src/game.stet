@@ -3,6 +3,7 @@ import json { Json }
 import storage
 import extra/undo
 import widgets/toasts
+import ./course { Course }
 import ./records { Records }
 import ./voyage { Move, Voyage }
 import ./wildlife
@@ -135,6 +136,22 @@ pub fn redo_move() {
 pub fn start(seed: Int) {
   @session = replay(Saved { seed })
   save()
+}
+
+// Returns false if the browser won't save it. If it had to be saved, the old voyage then stays.
+pub fn resume(charted: Course, fixed: Size, must_be_saved: Bool) -> Bool {
+  resumed = replay(Saved { seed: charted.seed, moves: charted.unpacked(), fixed_moves: fixed })
+  before = replace(edit @session, resumed)
+  is_saved = save() and not @saved.has_failed
+  if must_be_saved and not is_saved {
+    @session = before
+    save()
+    return false
+  }
+
+  update_records()
+  @is_ending_unread = @current.is_at_finish()
+  is_saved
 }
 
 pub fn dismiss_ending() { @is_ending_unread = false }

@@ -9,7 +9,7 @@ pub view Harbor(on.close) {
   task look_for_space { archive.refresh() }
 
   fn set_sail(seed: Int) {
-    _ = await sailing.start(seed)
+    _ = await sailing.set_out(:deal(seed))
     on.close()
   }
 

@@ -117,3 +117,18 @@ pub fn press_on_card(tab: BrowserTab, number: Int, button: Str) {
 
 pub const bay_card = "1 January 1970 | 1 move, depth 3 | 17 wonder"
 pub const long_card = "3 January 2027 | 160 moves, depth 11 | 1,774 wonder | 208 after move 40"
+
+pub fn resume_chart(tab: BrowserTab, number: Int) {
+  tab.click("Chart room")
+  press_on_card(tab, number, "Resume")
+}
+
+// The figures, the tree, the log, and the map's names, animals and shores.
+pub fn shown_map(tab: BrowserTab) -> List<Text> {
+  drawn = List.filled_by(12, depth => "{tab.count(css(".chart .depth-{depth} .animal"))}")
+  shores = List.filled_by(
+    tab.count(css(".chart .shore")),
+    i => tab.attribute(css(".chart .shore:nth-of-type({i + 1}) .ground"), "d") else "",
+  )
+  tab.texts(css(".figures dd, #deal, [role=treeitem], .log p, .life text")) + drawn + shores
+}

@@ -7,13 +7,15 @@ import ./course { Course }
 import ./game
 import ./room { KeptChart }
 
+pub type Heading = deal(seed: Int) | resumed(Course)
+
 // Returns false if the player chooses to stay.
-pub fn start(seed: Int) -> Bool {
+pub fn set_out(heading: Heading) -> Bool {
   // They agree to lose just the voyage that they were asked about. Another tab may change it
   // meanwhile.
   var forfeit: Course? = none
   loop {
-    refusal = try_to_start(seed, may_lose: forfeit == Course(game.current)) else break
+    refusal = attempt(heading, may_lose: forfeit == Course(game.current)) else break
     forfeit = Course(game.current)
     if not await agrees_to_lose(refusal) { return false }
   }
@@ -33,25 +35,57 @@ fn agrees_to_lose(refusal: Refusal) -> Bool {
 }
 
 // If this returns a refusal, nothing has changed.
-fn try_to_start(seed: Int, may_lose: Bool) -> Refusal? {
+fn attempt(heading: Heading, may_lose: Bool) -> Refusal? {
   // A tab that has fallen behind catches up instead.
   if not game.save() { return none }
-  is_kept = keep_voyage() catch refusal {
-    if not may_lose { return refusal }
-    false
-  }
-
-  game.start(seed)
-  if is_kept {
-    toasts.show("Your last map is kept in the chart room.", kind: :success)
+  match heading {
+    :deal(seed) => start(seed, may_lose)
+    :resumed(wanted) => resume(wanted, may_lose)
+  } catch refusal {
+    return refusal
   }
 
   none
 }
 
-// Returns false if there's nothing to keep.
-fn keep_voyage() -> Bool {
+fn start(seed: Int, may_lose: Bool) {
+  is_kept = keep_voyage(may_lose)
+  game.start(seed)
+  if is_kept { announce_keeping() }
+}
+
+// The chart stays in the room until it's been saved as the voyage, so that both are always saved
+// somewhere.
+fn resume(wanted: Course, may_lose: Bool) {
+  archive.refresh()
+  before = copy archive.shelved
+  some(:own(fixed_moves)) = before.find(wanted)?.source else {
+    toasts.show("That chart is no longer in the chart room.")
+    return
+  }
+
+  is_kept = wanted != Course(game.current) and keep_voyage(may_lose, is_swap: true)
+  must_be_saved = is_kept and not may_lose
+  if game.resume(wanted, fixed_moves, must_be_saved) {
+    _ = archive.remove(wanted)
+    if is_kept { announce_keeping() }
+  } else {
+    archive.go_back_to(before)
+    if must_be_saved { fail Refusal.unsaved }
+  }
+}
+
+// Returns false if there's nothing to keep, or if it can't be kept and may be lost.
+fn keep_voyage(may_lose: Bool, is_swap: Bool = false) -> Bool {
   if game.current.moves.is_empty() { return false }
-  archive.keep(KeptChart(game.current, :own(game.fixed_moves)))
+  archive.keep(KeptChart(game.current, :own(game.fixed_moves)), is_swap) catch refusal {
+    if may_lose { return false }
+    fail refusal
+  }
+
   true
+}
+
+fn announce_keeping() {
+  toasts.show("Your last map is kept in the chart room.", kind: :success)
 }

@@ -6,6 +6,7 @@ import widgets/tooltips
 import ./aim
 import ./archive
 import ./board { Board }
+import ./chart { Chart }
 import ./chart_room { ChartRoom }
 import ./ending { Ending }
 import ./family { FamilyTree }
@@ -16,6 +17,8 @@ import ./harbor { Harbor }
 import ./help { Help }
 import ./logbook { Logbook }
 import ./status { Deal, Figures, Lookout }
+import ./viewer { Banner, Census, Exits, Stepper }
+import ./viewing
 import ./voyage { Slot }
 
 // A chart leaves the room only if the player agrees to lose it, or it's been saved as the voyage.
@@ -23,7 +26,7 @@ claim before archive.remove(gone) {
   dialog.confirm returned true or game.resume(charted: gone) returned true
 }
 
-type Action = choose(Slot) | turn | flip | undo | redo
+type Action = choose(Slot) | turn | flip | undo | redo | back | forward | first | last
 
 const commands: List<Command<Action>> = [
   Command { id: :choose(0), label: "Hold the first cluster", keys: "1" },
@@ -33,6 +36,13 @@ const commands: List<Command<Action>> = [
   Command { id: :flip, label: "Flip it", keys: "f" },
   Command { id: :undo, label: "Undo", keys: "mod+z" },
   Command { id: :redo, label: "Redo", keys: "mod+shift+z" },
+]
+
+const viewing_commands: List<Command<Action>> = [
+  Command { id: :back, label: "Previous move", keys: "left" },
+  Command { id: :forward, label: "Next move", keys: "right" },
+  Command { id: :first, label: "To the start", keys: "home" },
+  Command { id: :last, label: "To the last move", keys: "end" },
 ]
 
 fn perform(wanted: Action) {
@@ -45,6 +55,10 @@ fn perform(wanted: Action) {
     :flip => aim.flip()
     :undo => game.undo_move()
     :redo => game.redo_move()
+    :back => viewing.step(-1)
+    :forward => viewing.step(1)
+    :first => viewing.go_to(0)
+    :last => viewing.go_to(viewing.last_move)
   }
 }
 
@@ -53,8 +67,13 @@ view Page() {
   var is_in_harbor = false
   var is_in_chart_room = false
   var shows_help = false
+  live offered = if viewing.is_open { viewing_commands } else { commands }
 
-  <main class="light" on.keydown={if @listener.press(event, commands) is some(id) { perform(id) }}>
+  <main
+    class="light"
+    class.viewing={viewing.is_open}
+    on.keydown={if @listener.press(event, @offered) is some(id) { perform(id) }}
+  >
     <header class="masthead">
       <h1>"Islands " <em>"Within"</em> " Lakes"</h1>
       <nav>
@@ -69,27 +88,38 @@ view Page() {
         </button>
       </nav>
     </header>
-    <section class="helm panel" aria-label="Your turn">
-      <Figures/>
-      <Hand/>
-    </section>
+    if viewing.is_open {
+      <section class="helm panel" aria-label="The chart">
+        <Banner/>
+        <Figures/>
+        <Stepper/>
+        <Exits/>
+      </section>
+    } else {
+      <section class="helm panel" aria-label="Your turn">
+        <Figures/>
+        <Hand/>
+      </section>
+    }
     <section class="waters">
-      <Board/>
+      if viewing.is_open { <Chart/> } else { <Board/> }
       <Lookout/>
     </section>
     <div class="records">
       <Deal/>
-      <section class="panel"><FamilyTree/></section>
+      <section class="panel"><FamilyTree key={(viewing.is_open, viewing.shown.seed)}/></section>
       <section class="logbook panel"><Logbook/></section>
     </div>
-    <section class="guide panel"><FieldGuide/></section>
+    <section class="guide panel">
+      if viewing.is_open { <Census/> } else { <FieldGuide/> }
+    </section>
     if @shows_help {
       <Help on.close={@shows_help = false}><shortcuts.Sheet commands={commands}/></Help>
     } else if @is_in_harbor {
       <Harbor on.close={@is_in_harbor = false}/>
     } else if @is_in_chart_room {
       <ChartRoom on.close={@is_in_chart_room = false}/>
-    } else if game.shows_ending {
+    } else if game.shows_ending and not viewing.is_open {
       <Ending on.close={game.dismiss_ending()} on.restart={@is_in_harbor = true}/>
     }
     <dialog.ConfirmDialog/>

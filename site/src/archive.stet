@@ -41,5 +41,6 @@ pub fn remove(unwanted: Course) -> Bool {
   save(changed)
 }
 
-// Takes back a swap that couldn't be finished. If even that can't be saved, the room has a chart too many, and has lost none.
+// Takes back a swap that couldn't be finished. If even that can't be saved, the room has a chart
+// too many, and has lost none.
 pub fn go_back_to(before: Room) { _ = save(before) }

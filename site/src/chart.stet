@@ -1,31 +1,31 @@
 // The map.
 import ./atlas { Atlas }
 import ./family
-import ./game
 import ./grid { side }
 import ./life { Life }
 import ./place { Place }
 import ./shoreline { unit }
 import ./splash
+import ./viewing
 
 const extent = F64(side) * unit
 
 pub view Chart(children: view()) {
   <svg class="chart" viewBox="0 0 {extent} {extent}" role="img" aria-label="The map">
-    <Shores atlas={game.current.atlas}/>
+    <Shores atlas={viewing.shown.atlas}/>
     <path class="graticule" d={graticule}/>
     if family.picked is some(place) {
-      <path class="picked" d={shoreline.footprint(game.current.atlas, place.title.id)}/>
+      <path class="picked" d={shoreline.footprint(viewing.shown.atlas, place.title.id)}/>
     }
-    for place in game.current.atlas.places key place.title.id {
-      <Life place={place} turn={game.current.atlas.turn}/>
+    for place in viewing.shown.atlas.places key place.title.id {
+      <Life place={place} turn={viewing.shown.atlas.turn}/>
     }
     if family.picked is some(place) and not place.is_sea() {
       <Signpost place={place}/>
     }
-    if splash.start.running {
-      for place in game.current.atlas.places key place.title.id {
-        if game.current.latest_events().any(it => it.id == place.title.id and it.is_birth()) {
+    if splash.start.running and not viewing.is_open {
+      for place in viewing.shown.atlas.places key place.title.id {
+        if viewing.shown.latest_events().any(it => it.id == place.title.id and it.is_birth()) {
           <Signpost place={place}/>
         }
       }

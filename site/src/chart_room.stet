@@ -7,6 +7,7 @@ import ./chart { SmallMap }
 import ./deck
 import ./room { KeptChart, capacity }
 import ./sailing { Heading }
+import ./viewing
 import ./voyage
 
 pub view ChartRoom(on.close) {
@@ -67,6 +68,14 @@ view Card(kept: KeptChart, on.leave) {
       }
     </div>
     <div class="choices">
+      <button
+        on.click={
+          viewing.open(kept.course)
+          on.leave()
+        }
+      >
+        "View"
+      </button>
       if kept.source is :own(_) {
         <button on.click={await set_out(:resumed(kept.course))}>"Resume"</button>
       }

@@ -3,20 +3,20 @@ import icons { Icon }
 import extra/tree_view { Item }
 import ./animals { Portrait }
 import ./atlas { Atlas }
-import ./game
 import ./nesting { sea }
 import ./news
 import ./place { Place }
+import ./viewing
 import ./wildlife
 
 var picked_id: Text? = none
 
 pub live picked: Place? =
-  game.current.atlas.places.first_where(place => "{place.title.id}" == @picked_id)
+  viewing.shown.atlas.places.first_where(place => "{place.title.id}" == @picked_id)
 
 // Once the map has changed, attention has moved on, and that id may even be another place's.
 task forget_pick {
-  restart on game.current.moves, game.current.seed
+  restart on viewing.shown.moves, viewing.shown.seed
 
   @picked_id = none
 }
@@ -52,7 +52,7 @@ fn passing_lines(item: Item, depth: Int = 0) -> Map<Text, List<Int>> {
 pub view FamilyTree() {
   // It's the closed branches that are remembered, so that each new one is open.
   var closed = List<Text>()
-  live atlas = game.current.atlas
+  live atlas = viewing.shown.atlas
   live root = branch(@atlas, sea)
   live passing = passing_lines(@root)
   live ids = @atlas.places.map(place => "{place.title.id}")
@@ -60,9 +60,9 @@ pub view FamilyTree() {
 
   // An undo or a new voyage frees ids for other places, which mustn't start out closed.
   task forget_closed {
-    restart on game.current.moves, game.current.seed
+    restart on viewing.shown.moves, viewing.shown.seed
 
-    @closed = if game.current.moves.is_empty() { [] } else { @closed.filter(id => @ids.has(id)) }
+    @closed = if viewing.shown.moves.is_empty() { [] } else { @closed.filter(id => @ids.has(id)) }
   }
 
   <h2>"Family tree " <small id="tally">{news.tally(@atlas)}</small></h2>

@@ -32,7 +32,9 @@ pub view Harbor(on.close) {
       <div class="row">
         <button on.click={on.close()}>"Stay here"</button>
         <button on.click={await set_sail(Random.below(1_000_000_000))}>"Random deal"</button>
-        <button class="primary" on.click={await set_sail(game.todays_seed())}>"Today's deal"</button>
+        <button class="primary" on.click={await set_sail(game.todays_seed())}>
+          "Today's deal"
+        </button>
       </div>
     </div>
   </dialog.Dialog>

@@ -78,7 +78,8 @@ pub fn ask_for(tab: BrowserTab, deal: Str) {
   tab.click(deal)
 }
 
-// Fills the room with the player's own charts of one move. The latest is on seed 1, and the oldest on 30.
+// Fills the room with the player's own charts of one move. The latest is on seed 1, and the oldest
+// on 30.
 pub fn fill_room(tab: BrowserTab) {
   var full = Room()
   for seed in reverse 1..=30 {
@@ -91,7 +92,8 @@ pub fn fill_room(tab: BrowserTab) {
 
 // Each saved chart's seed and its number of moves.
 pub fn saved_charts(tab: BrowserTab) -> List<(Int, Int)> {
-  Room(tab.stored(:local, "charts") else "").charts.map(it => (it.course.seed, it.course.moves.size))
+  Room(tab.stored(:local, "charts") else "").charts
+    .map(it => (it.course.seed, it.course.moves.size))
 }
 
 // What the open chart room says of each chart.
@@ -132,3 +134,14 @@ pub fn shown_map(tab: BrowserTab) -> List<Text> {
   )
   tab.texts(css(".figures dd, #deal, [role=treeitem], .log p, .life text")) + drawn + shores
 }
+
+pub fn all_that_is_saved(tab: BrowserTab) -> List<Text?> {
+  tab.stored_keys(:local).map(name => tab.stored(:local, name))
+}
+
+pub fn go_to_move(tab: BrowserTab, number: Int) {
+  tab.type("Go to move", "{number}")
+  tab.press("enter")
+}
+
+pub const banner = "You're viewing a chart. This isn't your voyage."

@@ -6,6 +6,7 @@ import ./archive { Refusal }
 import ./course { Course }
 import ./game
 import ./room { KeptChart }
+import ./viewing
 
 pub type Heading = deal(seed: Int) | resumed(Course)
 
@@ -21,6 +22,7 @@ pub fn set_out(heading: Heading) -> Bool {
   }
 
   aim.reset()
+  viewing.close()
   true
 }
 

@@ -2,7 +2,7 @@ import json
 import test_tabs { BrowserTab, css, open_tab, wait }
 import ./long_voyage { Recording }
 import ./playing {
-  ask_for, bay_card, bay_move, load, cards, close_the_bay, drain_the_lake, figures, fill_room, lay,
+  all_that_is_saved, ask_for, bay_card, bay_move, load, cards, close_the_bay, drain_the_lake, figures, fill_room, lay,
   long_card, open_bay, open_game, open_long_voyage, press_on_card, resume_chart, room_listing,
   saved_charts, shown_map,
 }
@@ -11,10 +11,6 @@ with test_tabs
 
 const full = "The chart room is full."
 const unsaved = "The map couldn't be kept, because this browser won't save it."
-
-fn all_that_is_saved(tab: BrowserTab) -> List<Text?> {
-  tab.stored_keys(:local).map(name => tab.stored(:local, name))
-}
 
 test "a voyage is kept without its undone moves, and the page says so" {
   set_time_limit(120s)

@@ -3,15 +3,16 @@ import ./aim
 import ./deck
 import ./game
 import ./news
+import ./viewing
 import ./voyage { Outcome }
 import ./wildlife
 
 pub view Figures() {
   <dl class="figures">
-    <div><dt>"Wonder"</dt><dd>{game.current.score().with_commas()}</dd></div>
-    <div><dt>"Depth"</dt><dd>{game.current.atlas.deepest().depth}</dd></div>
-    if game.current.moves_left() > 0 {
-      <div><dt>"Moves left"</dt><dd>{game.current.moves_left()}</dd></div>
+    <div><dt>"Wonder"</dt><dd>{viewing.shown.score().with_commas()}</dd></div>
+    <div><dt>"Depth"</dt><dd>{viewing.shown.atlas.deepest().depth}</dd></div>
+    if viewing.shown.moves_left() > 0 {
+      <div><dt>"Moves left"</dt><dd>{viewing.shown.moves_left()}</dd></div>
     } else {
       <div><dt>"Free play"</dt><dd>"∞"</dd></div>
     }
@@ -20,7 +21,7 @@ pub view Figures() {
 
 pub view Deal() {
   <div class="deal">
-    <p id="deal">{deck.name_of(game.current.seed)}</p>
+    <p id="deal">{deck.name_of(viewing.shown.seed)}</p>
   </div>
 }
 
@@ -54,11 +55,11 @@ view Gain(outcome: Outcome) {
 }
 
 fn remark() -> Text {
-  if game.current.moves.is_empty() {
+  if not viewing.is_open and game.current.moves.is_empty() {
     return "Lay land across the gap in the middle island, and its bay becomes a lake."
   }
 
-  deepest = game.current.atlas.deepest()
+  deepest = viewing.shown.atlas.deepest()
   if deepest.is_sea() { return "There's nothing here but sea." }
   "{deepest.title.name} is {news.pedigree(deepest.depth)}."
 }

@@ -15,9 +15,6 @@ main {
   color: var(--ink);
 }
 
-/* A chart lies on a darker sea than the player's own voyage. */
-main.viewing { background: radial-gradient(circle, #22758f, var(--sea) 35%, #0a2635 80%); }
-
 .masthead { grid-area: masthead; display: grid; gap: 8px; color: var(--paper); }
 h1 { margin: 0; font-size: 1.6rem; line-height: 1.1; text-align: center; color: inherit; }
 h1 em { color: #ffdf80; font-weight: 400; }

@@ -69,11 +69,7 @@ view Page() {
   var shows_help = false
   live offered = if viewing.is_open { viewing_commands } else { commands }
 
-  <main
-    class="light"
-    class.viewing={viewing.is_open}
-    on.keydown={if @listener.press(event, @offered) is some(id) { perform(id) }}
-  >
+  <main class="light" on.keydown={if @listener.press(event, @offered) is some(id) { perform(id) }}>
     <header class="masthead">
       <h1>"Islands " <em>"Within"</em> " Lakes"</h1>
       <nav>

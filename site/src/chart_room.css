@@ -1,6 +1,6 @@
 .room { width: 68rem; max-width: calc(100vw - 1rem); padding: clamp(10px, 2.5vw, 20px); }
 header { display: flex; align-items: center; gap: 12px; margin-bottom: 10px; }
-header small { flex: 1; color: var(--faded-ink); }
+header small { color: var(--faded-ink); }
 h2, h3, p { margin: 0; }
 h2, ol { outline: none; }
 

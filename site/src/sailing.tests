@@ -2,9 +2,9 @@ import json
 import test_tabs { BrowserTab, css, open_tab, wait }
 import ./long_voyage { Recording }
 import ./playing {
-  all_that_is_saved, ask_for, bay_card, bay_move, load, cards, close_the_bay, drain_the_lake, figures, fill_room, lay,
-  long_card, open_bay, open_game, open_long_voyage, press_on_card, resume_chart, room_listing,
-  saved_charts, shown_map,
+  all_that_is_saved, ask_for, bay_card, bay_move, load, cards, close_the_bay, drain_the_lake,
+  figures, fill_room, lay, long_card, open_bay, open_game, open_long_voyage, press_on_card,
+  resume_chart, room_listing, saved_charts, shown_map,
 }
 
 with test_tabs

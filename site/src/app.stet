@@ -1,4 +1,5 @@
 import icons { Icon }
+import router
 import widgets/dialog
 import widgets/shortcuts { Command }
 import widgets/toasts
@@ -68,6 +69,13 @@ view Page() {
   var is_in_chart_room = false
   var shows_help = false
   live offered = if viewing.is_open { viewing_commands } else { commands }
+
+  // A link may be opened in this same tab, and nothing should cover its chart.
+  task uncover {
+    restart on router.fragment()
+
+    (@is_in_harbor, @is_in_chart_room, @shows_help) = (false, false, false)
+  }
 
   <main class="light" on.keydown={if @listener.press(event, @offered) is some(id) { perform(id) }}>
     <header class="masthead">

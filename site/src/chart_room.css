@@ -25,5 +25,5 @@ ol {
 
 .facts { align-self: center; font-size: 0.85rem; line-height: 1.5; }
 h3 { font: 700 1.1rem/1.3 var(--font-heading); overflow-wrap: anywhere; }
-.choices { grid-column: 1 / -1; display: flex; flex-wrap: wrap; align-content: start; gap: 5px; }
-.choices button { flex: auto; padding-inline: 6px; font-size: 0.75rem; }
+.choices { grid-column: 1 / -1; display: flex; flex-wrap: wrap; align-content: start; gap: 4px; }
+.choices button { flex: auto; padding-inline: 4px; font-size: 0.75rem; }

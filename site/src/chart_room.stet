@@ -7,6 +7,7 @@ import ./chart { SmallMap }
 import ./deck
 import ./room { KeptChart, capacity }
 import ./sailing { Heading }
+import ./sharing
 import ./viewing
 import ./voyage
 
@@ -80,6 +81,7 @@ view Card(kept: KeptChart, on.leave) {
         <button on.click={await set_out(:resumed(kept.course))}>"Resume"</button>
       }
       <button on.click={await set_out(:deal(kept.course.seed))}>"Sail this deal"</button>
+      <button on.click={sharing.copy_link(kept.course)}>"Copy link"</button>
       <button on.click={await delete()}>"Delete"</button>
     </div>
   </li>

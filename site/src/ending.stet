@@ -1,8 +1,11 @@
 // What the player is shown after the last move of a voyage.
 import widgets/dialog
 import ./animals { Portrait }
+import ./course { Course }
+import ./deck
 import ./game
 import ./news
+import ./sharing
 import ./wildlife
 
 pub view Ending(on.close, on.restart) {
@@ -15,7 +18,8 @@ pub view Ending(on.close, on.restart) {
     skip if running
 
     boast = "Islands Within Lakes: {@score} wonder. I charted {@deepest.mention()}, {news.pedigree(@deepest.depth)}."
-    @notice = if await Clipboard.write(boast) {
+    address = sharing.link_to(Course(game.current)) else panic("40 moves aren't too many for a link")
+    @notice = if await Clipboard.write("{boast}\n{deck.name_of(game.current.seed)}: {address}") {
       "Copied."
     } else {
       "This browser wouldn't copy it."

@@ -22,8 +22,13 @@ test "the last move ends the voyage, and counts its animals" {
   expect tab.texts(css(".ending li")) == ["15 puffins", "3 lily frogs", "1 blossom hedgehog"]
   expect tab.texts(css("#result")) == ["25 wonder Your best is 25."]
   tab.click("Copy result")
-  expect tab.copied()
-    == "Islands Within Lakes: 25 wonder. I charted Cinderhaven Island, an island in a lake on an island."
+  result = tab.copied() else ""
+  tab.click("Keep building")
+  tab.click("Copy link")
+  expect result.lines() == [
+    "Islands Within Lakes: 25 wonder. I charted Cinderhaven Island, an island in a lake on an island.",
+    "1 January 1970: {tab.copied() else ""}",
+  ]
 }
 
 test "a voyage that ends at depth 7 counts the animals of every level" {

@@ -11,7 +11,9 @@
 .figures dd { margin: 0; font: 700 1.7rem/1.1 var(--font-heading); font-variant-numeric: lining-nums; }
 
 .deal { display: flex; align-items: center; justify-content: space-between; gap: 8px; color: var(--paper); }
-.deal p { margin: 0; font: 700 1.1rem/1.2 var(--font-heading); }
+.deal p { margin: 0; font: 700 1.1rem/1.2 var(--font-heading); overflow-wrap: anywhere; }
+.deal button { flex: none; background: #ffffff1c; color: inherit; font-size: 0.8rem; }
+.deal button:hover { background: #ffffff33; }
 
 /* Its height is fixed, so that the map doesn't move under the pointer as the words change. */
 .lookout {

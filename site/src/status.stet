@@ -1,8 +1,10 @@
 // The figures for the voyage, and a line about the move that's being made.
+import icons { Icon }
 import ./aim
 import ./deck
 import ./game
 import ./news
+import ./sharing
 import ./viewing
 import ./voyage { Outcome }
 import ./wildlife
@@ -22,6 +24,9 @@ pub view Figures() {
 pub view Deal() {
   <div class="deal">
     <p id="deal">{deck.name_of(viewing.shown.seed)}</p>
+    <button on.click={sharing.copy_link(viewing.whole_course())}>
+      <Icon name={icons.link}/>"Copy link"
+    </button>
   </div>
 }
 

@@ -18,7 +18,7 @@ label { display: flex; align-items: center; gap: 4px; font-size: 0.8rem; white-s
 label input { width: 3.25rem; padding-inline: 2px; text-align: center; }
 
 .exits { display: flex; flex-wrap: wrap; gap: 6px; }
-.exits button { flex: auto; padding-inline: 8px; font-size: 0.8rem; }
+.exits button { flex: auto; padding-inline: 6px; font-size: 0.75rem; }
 
 .census { display: flex; flex-wrap: wrap; gap: 5px; margin: 0; padding: 0; overflow-y: auto; }
 

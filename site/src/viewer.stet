@@ -55,6 +55,7 @@ pub view Stepper() {
 
 pub view Exits() {
   <div class="exits">
+    if viewing.is_from_link { <button on.click={viewing.keep()}>"Keep"</button> }
     <button on.click={_ = await sailing.set_out(:deal(viewing.shown.seed))}>
       "Sail this deal"
     </button>

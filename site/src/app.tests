@@ -14,6 +14,13 @@ test "the help's pictures show what their captions say" {
   expect tab.count(css("dialog")) == 0
 }
 
+test "the help explains the chart room and links, with their limits" {
+  tab = open_game()
+  tab.click("How to play")
+  expect tab.texts(css(".help h3")) == ["The chart room", "Sharing"]
+  expect tab.has_text(css(".help"), "holds 30") and tab.has_text(css(".help"), "up to 1,000 moves")
+}
+
 test "the voyage shows its deal, as the same date in any time zone" {
   tab = open_blank_tab()
   tab.set_time_zone(each("Pacific/Honolulu", "Pacific/Kiritimati"))

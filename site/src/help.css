@@ -1,7 +1,8 @@
 .help { width: 36rem; }
 h2 { outline: none; }
 .stack { --gap: 12px; }
-p { margin: 0; }
+h3, p { margin: 0; }
+h3 { font: 700 1.2rem var(--font-heading); }
 
 .help :global(.shortcuts) {
   display: grid;

@@ -3,6 +3,8 @@ import widgets/dialog
 import ./atlas { Atlas }
 import ./chart { Shores }
 import ./cluster { Cluster }
+import ./link
+import ./room
 import ./shoreline { unit }
 import ./voyage
 import ./wildlife { max_herd, squares_per_animal }
@@ -40,6 +42,25 @@ pub view Help(children: view(), on.close) {
         <b>"Keys: "</b>"hold a cluster, aim with the arrows, and press Enter."
       </p>
       children()
+      <h3>"The chart room"</h3>
+      <p>
+        "When you start another voyage, your map is kept as a chart, if it has a move. "
+        "The room holds {room.capacity}, and never drops one to make space. "
+        "If your map can't be kept, you're asked before it's lost."
+      </p>
+      <p>
+        <b>"Resume "</b>"swaps a chart with your voyage, and brings back its hand and its undos. "
+        <b>"Sail this deal "</b>"starts its deal afresh. "
+        <b>"Delete "</b>"asks first. "
+        <b>"View "</b>"shows it as it was after any move: use the buttons, the slider, or ←, →, Home and End. "
+        "Viewing changes nothing and earns nothing, and "<b>"Back to my voyage "</b>"ends it."
+      </p>
+      <h3>"Sharing"</h3>
+      <p>
+        <b>"Copy link "</b>"puts a whole map of up to {link.max_moves.with_commas()} moves in a link, and "
+        <b>"Copy result "</b>"includes one. Whoever opens it can view the map, sail its deal, or "
+        <b>"Keep "</b>"it in their own room. There it's marked Shared, and can't be resumed."
+      </p>
       <button class="primary" on.click={on.close()}>"Back to the map"</button>
     </div>
   </dialog.Dialog>

@@ -17,6 +17,7 @@ import ./hand { Hand }
 import ./harbor { Harbor }
 import ./help { Help }
 import ./logbook { Logbook }
+import ./sailing
 import ./status { Deal, Figures, Lookout }
 import ./viewer { Banner, Census, Exits, Stepper }
 import ./viewing
@@ -26,6 +27,12 @@ import ./voyage { Slot }
 claim before archive.remove(gone) {
   dialog.confirm returned true or game.resume(charted: gone) returned true
 }
+
+// A voyage is replaced only by way of the question that guards it.
+claim before sailing.attempt(_, may_lose) { not may_lose or dialog.confirm returned true }
+claim before game.start(_) { sailing.keep_voyage returned _ }
+claim never uses game.start except [sailing.set_out]
+claim never uses game.resume except [sailing.set_out]
 
 type Action = choose(Slot) | turn | flip | undo | redo | back | forward | first | last
 
@@ -39,7 +46,7 @@ const commands: List<Command<Action>> = [
   Command { id: :redo, label: "Redo", keys: "mod+shift+z" },
 ]
 
-const viewing_commands: List<Command<Action>> = [
+live viewing_commands: List<Command<Action>> = [
   Command { id: :back, label: "Previous move", keys: "left" },
   Command { id: :forward, label: "Next move", keys: "right" },
   Command { id: :first, label: "To the start", keys: "home" },
@@ -68,7 +75,7 @@ view Page() {
   var is_in_harbor = false
   var is_in_chart_room = false
   var shows_help = false
-  live offered = if viewing.is_open { viewing_commands } else { commands }
+  live offered = if viewing.is_open { @viewing_commands } else { commands }
 
   // A link may be opened in this same tab, and nothing should cover its chart.
   task uncover {

@@ -20,6 +20,9 @@ live other_tabs = storage.watch(storage_key, on.outside_change: refresh())
 pub fn refresh() { @shelved = Room(Storage.get(:local, storage_key) else "") }
 
 fn save(take changed: Room) -> Bool {
+  // The voyage and the records are saved under other keys.
+  claim before Storage.set(_, name, _) { name == "charts" }
+
   if changed == @shelved { return true }
   if not Storage.set(:local, storage_key, changed.to_saved()) { return false }
   @shelved = changed

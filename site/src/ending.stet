@@ -18,7 +18,8 @@ pub view Ending(on.close, on.restart) {
     skip if running
 
     boast = "Islands Within Lakes: {@score} wonder. I charted {@deepest.mention()}, {news.pedigree(@deepest.depth)}."
-    address = sharing.link_to(Course(game.current)) else panic("40 moves aren't too many for a link")
+    address =
+      sharing.link_to(Course(game.current)) else panic("40 moves aren't too many for a link")
     @notice = if await Clipboard.write("{boast}\n{deck.name_of(game.current.seed)}: {address}") {
       "Copied."
     } else {

@@ -52,12 +52,14 @@ pub view Help(children: view(), on.close) {
         <b>"Resume "</b>"swaps a chart with your voyage, and brings back its hand and its undos. "
         <b>"Sail this deal "</b>"starts its deal afresh. "
         <b>"Delete "</b>"asks first. "
-        <b>"View "</b>"shows it as it was after any move: use the buttons, the slider, or ←, →, Home and End. "
+        <b>"View "</b>
+        "shows it as it was after any move: use the buttons, the slider, or ←, →, Home and End. "
         "Viewing changes nothing and earns nothing, and "<b>"Back to my voyage "</b>"ends it."
       </p>
       <h3>"Sharing"</h3>
       <p>
-        <b>"Copy link "</b>"puts a whole map of up to {link.max_moves.with_commas()} moves in a link, and "
+        <b>"Copy link "</b>
+        "puts a whole map of up to {link.max_moves.with_commas()} moves in a link, and "
         <b>"Copy result "</b>"includes one. Whoever opens it can view the map, sail its deal, or "
         <b>"Keep "</b>"it in their own room. There it's marked Shared, and can't be resumed."
       </p>

@@ -25,6 +25,15 @@ pub fn encode(charted: Course) -> Text? {
 }
 
 fn to_bytes(charted: Course) -> List<u8> {
+  require charted.moves.size < 65_536
+
+  spec end = moves_at + 2 * charted.moves.size
+  claim result.size == end + checksum_size and result[0] == version
+  claim result.be64(seed_at) == u64.wrap(charted.seed)
+  claim result.be16(count_at) == u16(charted.moves.size)
+  claim every i, packed in charted.moves { result.be16(moves_at + 2 * i) == u16(packed) }
+  claim result.be32(end) == crc.crc32(0, result[..end])
+
   var bytes: List<u8> = [version]
   bytes.put_be64(u64.wrap(charted.seed))
   bytes.put_be16(u16(charted.moves.size))
@@ -56,6 +65,39 @@ fn decode(code: Str) -> Course? {
 pub proof fn a_link_that_is_cut_short_is_refused(charted: Course, shorter: Str) {
   require encode(charted) is some(code) and shorter.size < code.size and code.starts_with(shorter)
   claim decode(shorter) is none
+
+  (some(code), some(part)) = (encode(charted), codec.from_hex(shorter)) else return
+  whole = to_bytes(charted)
+  prove part.size < whole.size
+  prove every i in 0..shorter.size { shorter[i] == code[i] }
+  hex_starts_alike(whole, part.size)
+  prove shorter == codec.hex_of(whole[..part.size])
+  codec.hex_round_trip(whole[..part.size])
+  prove part == whole[..part.size]
+  prove part.size < moves_at or part.be16(count_at) == whole.be16(count_at)
+}
+
+proof fn hex_starts_alike(bytes: [u8], count: Size) {
+  require count <= bytes.size
+
+  spec (short, long) = (codec.hex_of(bytes[..count]), codec.hex_of(bytes))
+  claim every i in 0..2 * count { short[i] == long[i] }
+
+  codec.hex_digits_match_bytes(bytes)
+  codec.hex_digits_match_bytes(bytes[..count])
+  prove every i in 0..count {
+    digit_of(short[2 * i]) * 16 + digit_of(short[2 * i + 1])
+      == digit_of(long[2 * i]) * 16 + digit_of(long[2 * i + 1])
+  }
+
+  prove every i in 0..count {
+    short[2 * i] == long[2 * i] and short[2 * i + 1] == long[2 * i + 1]
+  }
+
+  prove every i in 0..2 * count { short[i] == long[i] } by {
+    prove short[2 * (i / 2)] == long[2 * (i / 2)]
+      and short[2 * (i / 2) + 1] == long[2 * (i / 2) + 1]
+  }
 }
 
 // Returns none if the link is damaged in any way.

@@ -34,6 +34,8 @@ fn show(take replayed: Replay) {
 }
 
 pub fn open(charted: Course) {
+  claim never uses Storage.set
+
   close()
   show(Replay(charted))
 }
@@ -67,6 +69,8 @@ action report_damage() {
 }
 
 pub fn keep() {
+  claim never uses Storage.set except [archive.save]
+
   replayed = @viewed else return
   archive.keep(KeptChart(replayed.last, :shared)) catch refusal {
     toasts.show(refusal.reason, kind: :error)

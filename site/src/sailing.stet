@@ -7,6 +7,7 @@ import ./course { Course }
 import ./game
 import ./room { KeptChart }
 import ./viewing
+import ./voyage { Voyage }
 
 pub type Heading = deal(seed: Int) | resumed(Course)
 
@@ -51,7 +52,7 @@ fn attempt(heading: Heading, may_lose: Bool) -> Refusal? {
 }
 
 fn start(seed: Int, may_lose: Bool) {
-  is_kept = keep_voyage(may_lose)
+  is_kept = keep_voyage(game.current, may_lose)
   game.start(seed)
   if is_kept { announce_keeping() }
 }
@@ -66,7 +67,7 @@ fn resume(wanted: Course, may_lose: Bool) {
     return
   }
 
-  is_kept = wanted != Course(game.current) and keep_voyage(may_lose, is_swap: true)
+  is_kept = wanted != Course(game.current) and keep_voyage(game.current, may_lose, is_swap: true)
   must_be_saved = is_kept and not may_lose
   if game.resume(wanted, fixed_moves, must_be_saved) {
     _ = archive.remove(wanted)
@@ -78,9 +79,13 @@ fn resume(wanted: Course, may_lose: Bool) {
 }
 
 // Returns false if there's nothing to keep, or if it can't be kept and may be lost.
-fn keep_voyage(may_lose: Bool, is_swap: Bool = false) -> Bool {
-  if game.current.moves.is_empty() { return false }
-  archive.keep(KeptChart(game.current, :own(game.fixed_moves)), is_swap) catch refusal {
+fn keep_voyage(played: Voyage, may_lose: Bool, is_swap: Bool = false) -> Bool {
+  claim if succeeds {
+    played.moves.is_empty() or may_lose or archive.save returned true
+  }
+
+  if played.moves.is_empty() { return false }
+  archive.keep(KeptChart(played, :own(game.fixed_moves)), is_swap) catch refusal {
     if may_lose { return false }
     fail refusal
   }

@@ -4,6 +4,7 @@ import widgets/toasts
 import ./aim
 import ./archive { Refusal }
 import ./course { Course }
+import ./deck
 import ./game
 import ./room { KeptChart }
 import ./viewing
@@ -27,10 +28,12 @@ pub fn set_out(heading: Heading) -> Bool {
   true
 }
 
+// This names the voyage, since the map that's showing may be a chart.
 fn agrees_to_lose(refusal: Refusal) -> Bool {
+  moves = game.current.moves.size.with_noun("move", "moves")
   await dialog.confirm(
     refusal.reason,
-    detail: "If you go on, the map that you've made will be lost.",
+    detail: "If you go on, you'll lose your own voyage: {deck.name_of(game.current.seed)}, with {moves}.",
     accept: "Go on and lose it",
     decline: "Don't go on",
     is_destructive: true,

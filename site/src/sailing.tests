@@ -72,6 +72,9 @@ test "agreeing to lose one voyage doesn't lose the moves that another tab makes 
   drain_the_lake(second)
   first.click("Go on and lose it")
   expect first.is_visible(full)
+  expect first.is_visible(
+    "If you go on, you'll lose your own voyage: 1 January 1970, with 2 moves."
+  )
   first.click("Don't go on")
   expect figures(first) == "15 2 38" and figures(second) == "15 2 38"
 }

@@ -164,3 +164,17 @@ test "beyond 1,000 moves there's no link, and the page says so" {
   friend = open_tab(copied_address(tab), browser: "friend")
   expect friend.value("Move") == "1000" and shown_map(friend) == shown_map(tab)
 }
+
+test "a link that's opened over a dialog or another chart shows its own last move" {
+  set_time_limit(120s)
+  tab = open_tab(long_address(3))
+  tab.click("Keep")
+  tab.click("Chart room")
+  tab.visit(long_address(39))
+  expect tab.count(css("dialog")) == 0 and tab.value("Move") == "39" and figures(tab) == "209 7 1"
+
+  // A chart from the room isn't that link's, so the link leaves the address.
+  tab.click("Chart room")
+  press_on_card(tab, 1, "View")
+  expect tab.value("Move") == "3" and tab.address() == "/" and not tab.is_visible("Keep")
+}

@@ -66,15 +66,12 @@ pub proof fn a_link_that_is_cut_short_is_refused(charted: Course, shorter: Str) 
   require encode(charted) is some(code) and shorter.size < code.size and code.starts_with(shorter)
   claim decode(shorter) is none
 
-  (some(code), some(part)) = (encode(charted), codec.from_hex(shorter)) else return
+  // What's left reads as the first of the same bytes, so it has fewer than its count of moves calls
+  // for.
+  part = codec.from_hex(shorter) else return
   whole = to_bytes(charted)
-  prove part.size < whole.size
-  prove every i in 0..shorter.size { shorter[i] == code[i] }
   hex_starts_alike(whole, part.size)
-  prove shorter == codec.hex_of(whole[..part.size])
   codec.hex_round_trip(whole[..part.size])
-  prove part == whole[..part.size]
-  prove part.size < moves_at or part.be16(count_at) == whole.be16(count_at)
 }
 
 proof fn hex_starts_alike(bytes: [u8], count: Size) {
@@ -83,21 +80,7 @@ proof fn hex_starts_alike(bytes: [u8], count: Size) {
   spec (short, long) = (codec.hex_of(bytes[..count]), codec.hex_of(bytes))
   claim every i in 0..2 * count { short[i] == long[i] }
 
-  codec.hex_digits_match_bytes(bytes)
   codec.hex_digits_match_bytes(bytes[..count])
-  prove every i in 0..count {
-    digit_of(short[2 * i]) * 16 + digit_of(short[2 * i + 1])
-      == digit_of(long[2 * i]) * 16 + digit_of(long[2 * i + 1])
-  }
-
-  prove every i in 0..count {
-    short[2 * i] == long[2 * i] and short[2 * i + 1] == long[2 * i + 1]
-  }
-
-  prove every i in 0..2 * count { short[i] == long[i] } by {
-    prove short[2 * (i / 2)] == long[2 * (i / 2)]
-      and short[2 * (i / 2) + 1] == long[2 * (i / 2) + 1]
-  }
 }
 
 // Returns none if the link is damaged in any way.

@@ -35,8 +35,8 @@ has no moves. You can undo the last 60 moves, and reloading doesn't let you go f
 doesn't outlast a reload, another tab's save or a new voyage. An undo doesn't take back a sighting or
 a best score.
 
-The voyage, the field guide and your best score are kept in the browser, though one that's killed can
-lose its last minute. A damaged save loses its moves from the first impossible one. A tab that has
+The voyage, the charts, the field guide and your best score are kept in the browser, though one that's
+killed can lose its last minute. A damaged save loses its moves from the first impossible one. A tab that has
 missed another's moves catches up with them, in place of the step that you asked for. The log shows
 every move's news, however long the voyage. Loading replays every move and draws that whole log, which
 takes about a second for 500 moves, and four for 2,000.
@@ -67,7 +67,22 @@ its date, like "8 January 2027", and any other like "Deal 123456789".
   can't be resumed. One that's also been kept from your own voyage, before or after, is your own. A link
   that's cut short, can't be read, or has an impossible move or too many, is refused whole.
 
-So these always hold:
+The ticket leaves these cases open, and this is how they were decided:
+
+- A voyage with no moves has a link too, which passes on its deal. A viewed chart's link has all of its
+  moves, whichever one is showing.
+- Whatever follows a # in the address is taken as a link. The top of link.stet gives the format.
+- Keeping a link's chart over your own leaves its undos as they were. The room knows a chart as your own
+  only while it's there, so one that you've resumed or deleted comes back from its link as "Shared".
+- Resuming a chart of just 40 moves shows its result, as a reload does. Resuming one with the voyage's
+  own deal and moves just takes it out of the room.
+- You agree to lose only the voyage that you were asked about. If another tab changes it meanwhile,
+  you're asked again.
+- A resumed chart leaves the room only once it's saved as the voyage. So if the browser stops saving in
+  the middle of a swap, the room may be left with 31.
+- A saved chart that can't be read isn't listed, but its text is left alone, and so are the other charts.
+
+These always hold:
 
 - No chart, and no replaced voyage that has a move, is lost unless the player agrees to lose it.
 - A chart that's resumed, viewed or opened from its link has just the map, names, wonder and log that
@@ -139,6 +154,24 @@ These hold for every map that can be made.
   animals down to the map's deepest place, and takes the score only if that's higher and just 40 moves
   have been made. Adding those to the saved records keeps the higher of each. That the page records each
   move, whether played or loaded, and saves the result, is only tested (records.stet).
+- **The room.** Keeping puts a chart on top, and leaves the rest in order. It never drops a chart or
+  makes the player's own one shared, and no two have the same deal and moves. It's refused just when the
+  chart is new, there are already 30 and it isn't a swap, and then nothing changes. Removing takes just
+  that chart. Saving the room and reading it back, and each card's map and figures, are only tested
+  (room.stet).
+- **Losing nothing unasked.** A chart is removed only after the player has said yes, or it's been saved
+  as the voyage. Before a new deal starts, a voyage that has a move has been saved in the room, or the
+  player has said yes. That the yes was about that chart or voyage, and that a swap keeps the old voyage
+  or is taken back, are only tested (app.stet, sailing.stet).
+- **Viewing.** After any move, a replay has just the voyage that playing those moves on that deal makes,
+  with its map, names, hand and log. It stops short only at an impossible move. Opening a chart from the
+  room saves nothing, and keeping a link's chart saves only the room. That the page draws that replay,
+  that nothing else in viewing touches the voyage or the records, and that a resumed chart is as it
+  was, are only tested (replay.stet, viewing.stet).
+- **Links.** There's a link's code just when there are at most 1,000 moves, and it reads back as the same
+  deal and moves. With its #, it has at most 300 characters for 40 moves. One that's cut short anywhere
+  is refused, and one that's accepted has at most 1,000 moves, all of which were played. That a sound
+  link opens, and one with a changed character doesn't, are only tested (course.stet, link.stet).
 
 It's proved that working out a move always ends. That it never panics is only tested, and the proofs
 above are about calls that return.
@@ -158,10 +191,17 @@ first impossible move.
 - All that the page shows and does: mouse, touch and keys, the tree and its lines, the guide, saving,
   two tabs at once, a tab that has fallen behind, and the layout at five sizes. The census is read back
   at depth 7, and the score, the tree, the guide and the animals at depth 11.
+- The chart room and links on the page: two tabs, a full room, a browser that won't save, and the layout
+  of the room and of a viewed chart. The packing of moves and one link are pinned. **If those tests in
+  course.tests or link.tests fail, the change would rewrite people's charts or break their links.**
 - That the whole field guide and its hint show without scrolling, in windows from 1153 by 650 up.
 
 Depths are also compared with a separate model, which counts the shores between a square and the sea,
-and names with one that lets the old places choose in turn.
+names with one that lets the old places choose in turn, and the room with a plain table of charts.
+
+Speed is measured by hand. The room isn't read until it's needed, and it saves each card's map and
+figures, so it opens in about a fifth of a second with 30 charts, of 160 moves or of 2,000. Viewing or
+resuming a chart replays it, which takes about as long as loading it.
 
 ## The code
 
@@ -169,11 +209,13 @@ It's all in site/src.
 
 | | |
 |-|-|
-| Rules, with no vars or views | grid, cluster, regions, nesting, place, names, atlas, wildlife, news, deck, voyage, records |
+| Rules, with no vars or views | grid, cluster, regions, nesting, place, names, atlas, wildlife, news, deck, voyage, records, course, room, replay, link |
 | Geometry | shoreline, scenery |
-| State | game, aim, splash |
-| Views | app, board, chart, life, animals, hand, status, family, logbook, guide, help, harbor, ending |
+| State | game, aim, splash, archive, sailing, viewing, sharing |
+| Views | app, board, chart, life, animals, hand, status, family, logbook, guide, help, harbor, ending, chart_room, viewer |
 
 It uses Stet's look, icons, dialogs, toasts, tooltips, shortcuts, tree view and undo. It leaves out
 extra/zoomable, because a drag, a double click and the arrow keys on the map are all needed for
-placing clusters. On a phone, the browser's own pinch zooms instead.
+placing clusters, and the arrows step through a viewed chart. On a phone, the browser's own pinch zooms
+instead. It leaves out extra/data_table, because the chart room is a gallery of maps in one fixed order,
+with no columns to sort or filter.

@@ -36,8 +36,8 @@ doesn't outlast a reload, another tab's save or a new voyage. An undo doesn't ta
 a best score.
 
 The voyage, the charts, the field guide and your best score are kept in the browser, though one that's
-killed can lose its last minute. A damaged save loses its moves from the first impossible one. A tab that has
-missed another's moves catches up with them, in place of the step that you asked for. The log shows
+killed can lose its last minute. A damaged save loses its moves from the first impossible one. A tab that
+has missed another's moves catches up with them, in place of the step that you asked for. The log shows
 every move's news, however long the voyage. Loading replays every move and draws that whole log, which
 takes about a second for 500 moves, and four for 2,000.
 
@@ -159,10 +159,11 @@ These hold for every map that can be made.
   chart is new, there are already 30 and it isn't a swap, and then nothing changes. Removing takes just
   that chart. Saving the room and reading it back, and each card's map and figures, are only tested
   (room.stet).
-- **Losing nothing unasked.** A chart is removed only after the player has said yes, or it's been saved
-  as the voyage. Before a new deal starts, a voyage that has a move has been saved in the room, or the
-  player has said yes. That the yes was about that chart or voyage, and that a swap keeps the old voyage
-  or is taken back, are only tested (app.stet, sailing.stet).
+- **Losing nothing unasked.** A chart is removed only after the player has said yes, or resuming it has
+  succeeded. If the voyage has a move, a new deal starts only after saving the room has succeeded, or the
+  player has said yes. That the yes or the save was about that very chart or voyage, that the browser's
+  refusals are noticed, and that a swap keeps the old voyage or is taken back, are only tested (app.stet,
+  sailing.stet).
 - **Viewing.** After any move, a replay has just the voyage that playing those moves on that deal makes,
   with its map, names, hand and log. It stops short only at an impossible move. Opening a chart from the
   room saves nothing, and keeping a link's chart saves only the room. That the page draws that replay,

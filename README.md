@@ -30,16 +30,48 @@ The family tree has a line from each parent to its children, and each place's wo
 Your score, called wonder, is what all the animals on the map are worth. A place starts with one
 animal and gains one each move. Every six squares make room for one more, up to four. The score is
 recorded after 40 moves, and then you may keep building. Everyone's deal is the same on the same
-date, unless they ask for a random one, and a voyage keeps the deal that it began with, even if it
-has no moves. You can undo the last 60 moves, and reloading doesn't let you go further back. Redo
-doesn't outlast a reload, another tab's save or a new voyage. An undo doesn't take back a sighting or
-a best score.
+date, unless they ask for a random one, and a voyage keeps the deal that it began with. You can undo the
+last 60 moves, and reloading doesn't let you go further back. Redo doesn't outlast a reload, another
+tab's save or a new voyage. An undo doesn't take back a sighting or a best score.
+
+Messages leave the three top buttons, the hand and Place clear.
 
 The voyage, the charts, the field guide and your best score are kept in the browser, though one that's
 killed can lose its last minute. A damaged save loses its moves from the first impossible one. A tab that
 has missed another's moves catches up with them, in place of the step that you asked for. The log shows
 every move's news, however long the voyage. Loading replays every move and draws that whole log, which
 takes about a second for 500 moves, and four for 2,000.
+
+## Opening on today's deal
+
+When the page is opened or reloaded, it starts today's deal by itself if all of these are so:
+
+- The voyage's deal is named by a date before today.
+- It has just 40 moves, or none. Undone moves don't count.
+- It was last played before today. Starting it, resuming it, placing, undoing and redoing count as
+  playing. Just opening the page doesn't.
+
+The page then says "Here's today's deal.", in place of the old result, and a finished voyage is kept in
+the chart room. Days change at the player's own midnight, but a page that's left open doesn't change then.
+A voyage that was saved before days of play were recorded stays until it's next played.
+
+The ticket leaves these cases open, and this is how they were decided:
+
+- If the finished voyage can't be kept, because the room is full or the browser won't save, it stays and
+  shows its result. The page says why, and asks nothing. It tries again at the next opening.
+- Opening a link to a chart leaves the voyage alone, since viewing never changes it. Today's deal waits
+  for the next opening or reload without one. A damaged link shows no chart, so it doesn't hold that up.
+- A deal that starts by itself was started that day, so if it's left with no moves, the next day's
+  replaces it. Asking for a new voyage and then not going on isn't playing, and nor is a key that does nothing.
+- The day of play is the date on the player's clock at the time. If the clock is later put back, a
+  voyage stays until that date has passed.
+- The tabs share one voyage, so one that was left open follows when another opens on today's deal.
+
+These always hold:
+
+- A voyage that's part-way through, built on beyond move 40, or played today is never replaced unless
+  the player asks.
+- Today's deal is the same, whether it starts by itself or is chosen.
 
 ## The chart room, and links
 

@@ -65,7 +65,27 @@ dialog h2 { font-size: 1.6rem; }
   * { animation: none !important; transition: none !important; }
 }
 
-/* On a phone, the bottom of the screen is where the hand is. */
+/* Messages leave the top buttons, the hand and Place clear. On a wide screen they're over the log,
+   and otherwise over the map. The list sets its own height inline, so only !important changes that. */
+.toasts { max-width: 18rem; }
+
 @media (max-width: 72rem) {
-  .toasts { --toasts-inset: 0.25rem 0.5rem auto auto; }
+  .toasts {
+    --toasts-inset: 0 auto auto 0;
+
+    max-width: var(--map-size);
+    max-height: var(--map-size) !important;
+    padding: 8px;
+    overflow-y: auto;
+  }
+}
+
+/* On an upright screen the map scrolls away, so messages.stet finds the gap. */
+@media (max-width: 72rem) and (max-aspect-ratio: 11/10) {
+  .toasts {
+    --toasts-inset: var(--gap-top) 0 auto auto;
+
+    max-width: 100vw;
+    max-height: var(--gap-height) !important;
+  }
 }

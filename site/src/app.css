@@ -36,8 +36,17 @@ nav button:hover { background: #ffffff33; }
 .helm { grid-area: helm; }
 .logbook { height: max(26dvh, 8rem); }
 .guide { grid-area: guide; overflow-y: auto; }
-.waters { grid-area: waters; align-self: center; margin-top: -1rem; }
+.waters { grid-area: waters; position: relative; align-self: center; margin-top: -1rem; }
 .waters :global(.lookout) { margin-inline: 4.3%; }
+
+.notices {
+  position: absolute;
+  inset: auto 4.3% calc(var(--lookout-height) + 8px);
+  padding: 6px 12px;
+  border-radius: 14px;
+  background: var(--paper);
+  box-shadow: 0 6px 20px #04222e55;
+}
 
 .records {
   grid-area: records;
@@ -81,7 +90,7 @@ nav button:hover { background: #ffffff33; }
       / minmax(0, max(22rem, 100svh - 22rem));
   }
 
-  .waters { position: static; margin: -12px -8px 0; }
+  .waters { position: relative; margin: -12px -8px 0; }
   .waters :global(.lookout) { margin-inline: 8px; }
   .helm { padding: 8px; }
   .helm :global(.hand svg) { max-width: 3.6rem; }

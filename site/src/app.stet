@@ -1,8 +1,8 @@
 import icons { Icon }
+import notices { Notices }
 import router
 import widgets/dialog
 import widgets/shortcuts { Command }
-import widgets/toasts
 import widgets/tooltips
 import ./aim
 import ./archive
@@ -17,6 +17,7 @@ import ./hand { Hand }
 import ./harbor { Harbor }
 import ./help { Help }
 import ./logbook { Logbook }
+import ./messages { Messages }
 import ./sailing
 import ./status { Deal, Figures, Lookout }
 import ./viewer { Banner, Census, Exits, Stepper }
@@ -115,6 +116,8 @@ view Page() {
     <section class="waters">
       if viewing.is_open { <Chart/> } else { <Board/> }
       <Lookout/>
+      // Left to themselves, notices such as that of a failed save would cover Place or the hand.
+      <Notices status class="notices"/>
     </section>
     <div class="records">
       <Deal/>
@@ -134,7 +137,7 @@ view Page() {
       <Ending on.close={game.dismiss_ending()} on.restart={@is_in_harbor = true}/>
     }
     <dialog.ConfirmDialog/>
-    <toasts.ToastList/>
+    <Messages/>
     <tooltips.Tooltips/>
   </main>
 }

@@ -1,5 +1,10 @@
 import test_tabs { css, open_blank_tab }
-import ./playing { close_the_bay, hold, load, open_game, open_long_voyage }
+import ./course { Course }
+import ./link
+import ./long_voyage
+import ./playing {
+  ask_for, close_the_bay, expect_controls_clear, hold, lay, load, open_game, open_long_voyage,
+}
 
 with test_tabs
 
@@ -42,6 +47,41 @@ test "the map and the hand are on the screen together, from a phone to a desktop
   for box in tab.bounding_boxes(css("#board, .lookout, .helm")) {
     expect box.y >= 0.0 and box.y + box.height <= F64(height)
   }
+}
+
+test "messages leave the top buttons, the hand and Place clear, however far the page is scrolled" {
+  set_time_limit(120s)
+  (width, height) =
+    each((360, 640), (390, 844), (820, 1100), (568, 320), (844, 390), (1024, 700), (1153, 650))
+  tab = open_game()
+  tab.resize(width, height)
+  close_the_bay(tab)
+  ask_for(tab, "Random deal")
+  tab.set_storage_full(true)
+  lay(tab, 1, 11, 11)
+  hold(tab, 1, 11, 11)
+  expect tab.count(css(".toast")) == 2 and tab.is_visible("Place")
+  expect tab.has_text(css(".notices"), "couldn't be saved")
+  for step in [0.0] + List.filled(7, 90.0) + [-630.0] {
+    tab.scroll_by(css("main"), 0.0, step)
+    expect_controls_clear(tab, width, height)
+  }
+}
+
+test "however many messages pile up on a phone, they stop short of Place" {
+  set_time_limit(120s)
+  (width, height) = each((360, 640), (844, 390))
+  tab = open_blank_tab()
+  tab.resize(width, height)
+  tab.visit("/#{link.encode(Course(long_voyage.after(3))) else ""}")
+  tab.set_storage_full(true)
+  for _ in 0..12 { tab.press_in("Keep", "enter") }
+  tab.click("Back to my voyage")
+  tab.scroll_by(css("main"), 0.0, -900.0)
+  pile = tab.bounding_box(css(".toasts"))
+  expect tab.count(css(".toast")) == 12
+    and pile.y + pile.height <= tab.bounding_box(css(".lookout")).y
+  tab.click(css(".hand button:nth-child(2)"))
 }
 
 test "the largest figures and the deepest tree fit a phone" {

@@ -1,7 +1,7 @@
 // Helpers for the page tests. They play the deal for seed 0, whose first hand is a mesa, a strait
 // and a cove.
 import json
-import test_tabs { BrowserTab, css, open_tab }
+import test_tabs { BoundingBox, BrowserTab, css, open_tab }
 import ./cluster { Pose }
 import ./long_voyage
 import ./room { KeptChart, Room }
@@ -145,3 +145,20 @@ pub fn go_to_move(tab: BrowserTab, number: Int) {
 }
 
 pub const banner = "You're viewing a chart. This isn't your voyage."
+
+// Every toast is in the window, and no message is over a top button, the hand or Place.
+pub fn expect_controls_clear(tab: BrowserTab, width: Int, height: Int) {
+  for box in tab.bounding_boxes(css(".toast")) {
+    expect box.x >= 0.0 and box.x + box.width <= F64(width)
+    expect box.y >= 0.0 and box.y + box.height <= F64(height)
+  }
+
+  controls = tab.bounding_boxes(css("nav button, .hand button, .tools button, .lookout button"))
+  for box in tab.bounding_boxes(css(".toast, .notices, #notices")) {
+    expect controls.all(it => are_apart(it, box))
+  }
+}
+
+fn are_apart(a: BoundingBox, b: BoundingBox) -> Bool {
+  a.x + a.width <= b.x or b.x + b.width <= a.x or a.y + a.height <= b.y or b.y + b.height <= a.y
+}

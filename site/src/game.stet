@@ -12,7 +12,13 @@ const max_undos = 60
 
 // The map itself is never saved. It's rebuilt by the rules, so no saved text can break them.
 // `fixed_moves` is how many of the first moves have been too far back to undo, and so still are.
-data Saved is Json { seed: Int, moves: List<Move> = [], fixed_moves: Size = 0 }
+// `played_on` is the day that it was last played, numbered as its seed is. Older saves have none.
+data Saved is Json {
+  seed: Int,
+  moves: List<Move> = [],
+  fixed_moves: Size = 0,
+  played_on: Int? = none,
+}
 
 var first_seed = todays_seed()
 live saved = storage.slot("voyage", Saved { seed: @first_seed }, on.outside_change: restore())
@@ -23,6 +29,7 @@ data Session {
   voyage: Voyage,
   history: undo.History<Voyage>,
   fixed_moves: Size = 0,
+  played_on: Int?,
   earned: Records = Records(),
 }
 
@@ -60,11 +67,21 @@ fn Session.step_back(edit self) -> Bool { @history.undo(edit @voyage) }
 fn Session.step_forward(edit self) -> Bool { @history.redo(edit @voyage) }
 
 fn Session.to_saved(self) -> Saved {
-  Saved { seed: @voyage.seed, moves: @voyage.moves, fixed_moves: @fixed_moves }
+  Saved {
+    seed: @voyage.seed,
+    moves: @voyage.moves,
+    fixed_moves: @fixed_moves,
+    played_on: @played_on,
+  }
 }
 
 fn replay(from: Saved) -> Session {
-  var replayed = Session { voyage: Voyage(from.seed), history: undo.History<Voyage>.new(max_undos) }
+  var replayed = Session {
+    voyage: Voyage(from.seed),
+    history: undo.History<Voyage>.new(max_undos),
+    played_on: from.played_on,
+  }
+
   for i, move in from.moves {
     // A move that can't be undone needs no copy of the voyage before it.
     is_fixed = i < from.fixed_moves
@@ -103,8 +120,14 @@ pub fn save() -> ignorable Bool {
   not is_behind
 }
 
+// Saving alone isn't playing, since that's also how a tab finds out that it's behind.
+fn save_as_played() -> ignorable Bool {
+  @session.played_on = todays_seed()
+  save()
+}
+
 pub fn play(move: Move) {
-  if not @session.play(move) or not save() { return }
+  if not @session.play(move) or not save_as_played() { return }
   announce_sightings()
   update_records()
   @is_ending_unread = @current.is_at_finish()
@@ -126,23 +149,23 @@ fn update_records() {
 }
 
 pub fn undo_move() {
-  if @session.step_back() { save() }
+  if @session.step_back() { save_as_played() }
 }
 
 pub fn redo_move() {
-  if @session.step_forward() { save() }
+  if @session.step_forward() { save_as_played() }
 }
 
 pub fn start(seed: Int) {
   @session = replay(Saved { seed })
-  save()
+  save_as_played()
 }
 
 // Returns false if the browser won't save it. If it had to be saved, the old voyage then stays.
 pub fn resume(charted: Course, fixed: Size, must_be_saved: Bool) -> Bool {
   resumed = replay(Saved { seed: charted.seed, moves: charted.unpacked(), fixed_moves: fixed })
   before = replace(edit @session, resumed)
-  is_saved = save() and not @saved.has_failed
+  is_saved = save_as_played() and not @saved.has_failed
   if must_be_saved and not is_saved {
     @session = before
     save()

@@ -1,8 +1,9 @@
-import test_tabs { css, open_blank_tab, open_tab, wait }
+import test_tabs { BrowserTab, css, open_blank_tab, open_tab, wait }
 import ./cluster { Pose }
 import ./long_voyage { Recording }
 import ./playing {
-  close_the_bay, drain_the_lake, figures, lay, open_game, open_long_voyage, play_long_move,
+  ask_for, bay_move, close_the_bay, drain_the_lake, figures, fill_room, lay, load, open_bay,
+  open_game, open_long_voyage, play_long_move, press_on_card, resume_chart,
 }
 
 with test_tabs
@@ -166,6 +167,46 @@ test "a voyage that's under way keeps its deal overnight" {
   wait(24h)
   tab.reload()
   expect tab.texts(css("[role=treeitem], .hand button, .figures dd")) == before
+}
+
+fn day_of_play(tab: BrowserTab) -> Int? {
+  json.decode<Saved>(tab.stored(:local, "voyage") else "").played_on
+}
+
+test "starting, placing, undoing, redoing and resuming each record the day of play" {
+  set_time_limit(120s)
+  tab = open_bay()
+  ask_for(tab, "Random deal")
+  expect day_of_play(tab) == 20_878
+  wait(24h)
+  lay(tab, 1, 11, 11)
+  expect day_of_play(tab) == 20_879
+  wait(24h)
+  tab.click("Undo")
+  expect day_of_play(tab) == 20_880
+  wait(24h)
+  tab.click("Redo")
+  expect day_of_play(tab) == 20_881
+  wait(24h)
+  resume_chart(tab, 1)
+  expect day_of_play(tab) == 20_882 and figures(tab) == "17 3 39"
+}
+
+test "opening, viewing, a key that does nothing and not going on leave the day of play" {
+  set_time_limit(120s)
+  tab = open_game()
+  is_old_save = each(true, false)
+  if is_old_save { load(tab, [bay_move]) } else { close_the_bay(tab) }
+  fill_room(tab)
+  wait(24h)
+  tab.reload()
+  tab.press_in(css("#board"), "ctrl+shift+z")
+  tab.click("Chart room")
+  press_on_card(tab, 1, "View")
+  tab.click("Back to my voyage")
+  ask_for(tab, "Today's deal")
+  tab.click("Don't go on")
+  expect day_of_play(tab) == if is_old_save { none } else { some(20_878) }
 }
 
 type Run = Int where 1 <= it <= 70

@@ -9,6 +9,7 @@ import ./archive
 import ./board { Board }
 import ./chart { Chart }
 import ./chart_room { ChartRoom }
+import ./daily
 import ./ending { Ending }
 import ./family { FamilyTree }
 import ./game
@@ -32,8 +33,16 @@ claim before archive.remove(gone) {
 // A voyage is replaced only by way of the question that guards it.
 claim before sailing.attempt(_, may_lose) { not may_lose or dialog.confirm returned true }
 claim before game.start(_) { sailing.keep_voyage returned _ }
-claim never uses game.start except [sailing.set_out]
+claim never uses game.start except [sailing.set_out, sailing.start_unasked]
 claim never uses game.resume except [sailing.set_out]
+
+// Unless the player asks, only today's deal starts, only if the voyage gives way on that day, and
+// never at the cost of the voyage.
+claim before sailing.start_unasked(seed) {
+  game.todays_seed returned seed and daily.gives_way(today: seed) returned true
+}
+
+claim before sailing.start(_, may_lose) { not may_lose or dialog.confirm returned true }
 
 type Action = choose(Slot) | turn | flip | undo | redo | back | forward | first | last
 

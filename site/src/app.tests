@@ -19,10 +19,11 @@ test "the help's pictures show what their captions say" {
   expect tab.count(css("dialog")) == 0
 }
 
-test "the help explains the chart room and links, with their limits" {
+test "the help explains the opening, the chart room and links, with their limits" {
   tab = open_game()
   tab.click("How to play")
-  expect tab.texts(css(".help h3")) == ["The chart room", "Sharing"]
+  expect tab.texts(css(".help h3")) == ["Today's deal", "The chart room", "Sharing"]
+  expect tab.has_text(css(".help"), "has just 40 moves or none")
   expect tab.has_text(css(".help"), "holds 30") and tab.has_text(css(".help"), "up to 1,000 moves")
 }
 

@@ -35,8 +35,10 @@ pub fn deal(seed: Int, number: Size) -> Shape {
 }
 
 // A day's seed is its number, counting from 1 January 1970.
+pub fn is_date(seed: Int) -> Bool { 0 <= seed <= 99_999 }
+
 pub fn name_of(seed: Int) -> Text {
-  if seed < 0 or seed > 99_999 { return "Deal {seed}" }
+  if not is_date(seed) { return "Deal {seed}" }
   date = time.Date.from_day_number(seed)
   "{date.day} {time.month_names[date.month - 1]} {date.year}"
 }

@@ -38,6 +38,7 @@ var is_ending_unread = @session.voyage.is_at_finish()
 
 pub live current = @session.voyage
 pub live fixed_moves = @session.fixed_moves
+pub live played_on = @session.played_on
 pub live can_undo = @session.history.can_undo()
 pub live can_redo = @session.history.can_redo()
 pub live deepest_seen = @records.value.deepest

@@ -42,6 +42,13 @@ pub view Help(children: view(), on.close) {
         <b>"Keys: "</b>"hold a cluster, aim with the arrows, and press Enter."
       </p>
       children()
+      <h3>"Today's deal"</h3>
+      <p>
+        "The page opens on today's deal if yours is from an earlier date, has just {voyage.length} moves or none, "
+        "and was last played before today. A finished map goes to the chart room, or stays if it can't be kept. "
+        "A voyage that you're part-way through, have built on, or have played today stays until you ask for another. "
+        "Days change at your own midnight, but not while the page is open."
+      </p>
       <h3>"The chart room"</h3>
       <p>
         "When you start another voyage, your map is kept as a chart, if it has a move. "

@@ -4,6 +4,7 @@ import widgets/toasts
 import ./aim
 import ./archive { Refusal }
 import ./course { Course }
+import ./daily
 import ./deck
 import ./game
 import ./room { KeptChart }
@@ -26,6 +27,28 @@ pub fn set_out(heading: Heading) -> Bool {
   aim.reset()
   viewing.close()
   true
+}
+
+// The tasks of imported files run first, so by now any link has been followed, and the old voyage's
+// sightings and score are in the records.
+task begin_the_day {
+  // Viewing someone else's chart never changes the voyage.
+  if viewing.is_open { return }
+  today = game.todays_seed()
+  if daily.gives_way(game.current, game.played_on, today) { start_unasked(today) }
+}
+
+fn start_unasked(today: Int) {
+  claim never uses dialog.confirm
+
+  // A tab that has fallen behind catches up instead.
+  if not game.save() { return }
+  start(today, may_lose: false) catch refusal {
+    toasts.show("Today's deal wasn't started. {refusal.reason}", kind: :warning, duration: 10s)
+    return
+  }
+
+  if game.current.seed == today { toasts.show("Here's today's deal.") }
 }
 
 // This names the voyage, since the map that's showing may be a chart.

@@ -1,0 +1,172 @@
+import clock { FakeClock }
+import test_tabs { BrowserTab, css, open_blank_tab, open_tab, wait }
+import ./course { Course }
+import ./link
+import ./long_voyage
+import ./playing {
+  all_that_is_saved, ask_for, banner, expect_controls_clear, figures, fill_room, lay, load,
+  open_long_voyage, play_long_move, resume_chart, room_listing, saved_charts, shown_map,
+}
+
+with test_tabs
+
+// It's 09:00 UTC on 3 January 2027, the day of the long voyage's deal.
+with Clock = FakeClock { ms: 1_798_966_800_000 }
+
+const greeting = "Here's today's deal."
+const finished_card = "3 January 2027 | 40 moves, depth 7 | 208 wonder | 208 after move 40"
+
+// The last of these moves is played on the page, and the rest are loaded.
+fn play_long_voyage(move_count: Size) -> BrowserTab {
+  tab = open_long_voyage(move_count - 1)
+  if move_count == 41 { tab.click("Keep building") }
+  play_long_move(tab, move_count)
+  tab
+}
+
+fn come_back(tab: BrowserTab, days: Int, address: Str = "/") {
+  wait(24h * days)
+  tab.visit(address)
+}
+
+fn deal(tab: BrowserTab) -> Text { tab.texts(css("#deal")).join("") }
+fn hand(tab: BrowserTab) -> Text { tab.texts(css(".hand button")).join(" ") }
+
+test "yesterday's finished voyage goes to the room, and the page opens on today's deal" {
+  set_time_limit(120s)
+  tab = play_long_voyage(40)
+  tab.reload()
+  expect tab.texts(css("#result")) == ["208 wonder Your best is 208."]
+  expect tab.is_visible("Voyage complete") and not tab.is_visible(greeting)
+
+  come_back(tab, 1)
+  expect tab.texts(css(".toast")).size == 2
+  expect tab.is_visible("Your last map is kept in the chart room.")
+  for is_first in [true, false] {
+    expect tab.is_visible(greeting) == is_first and not tab.is_visible("Voyage complete")
+    expect deal(tab) == "4 January 2027" and figures(tab) == "8 2 40"
+    expect hand(tab) == "Fjord Dunes Strait" and room_listing(tab) == [finished_card]
+    expect tab.texts(css("#sighted")) == ["8 of 12"]
+    tab.click("New voyage")
+    expect tab.is_visible("Your best voyage found 208 wonder.")
+    tab.reload()
+  }
+}
+
+test "a voyage that's resumed stays for the rest of that day" {
+  set_time_limit(120s)
+  tab = play_long_voyage(40)
+  come_back(tab, 1)
+  resume_chart(tab, 1)
+  tab.reload()
+  expect figures(tab) == "208 7 ∞" and saved_charts(tab).is_empty()
+  come_back(tab, 1)
+  expect hand(tab) == "Zigzag Mesa Ridge" and room_listing(tab) == [finished_card]
+}
+
+test "a voyage that's part-way through stays, and still does on the day that it's finished" {
+  set_time_limit(120s)
+  tab = play_long_voyage(39)
+  come_back(tab, 1)
+  expect figures(tab) == "209 7 1" and not tab.is_visible(greeting)
+  play_long_move(tab, 40)
+  tab.reload()
+  expect figures(tab) == "208 7 ∞" and deal(tab) == "3 January 2027"
+}
+
+test "a voyage that's been built on stays, unless that's undone" {
+  set_time_limit(120s)
+  tab = play_long_voyage(41)
+  come_back(tab, 9)
+  expect figures(tab) == "206 7 ∞" and not tab.is_visible(greeting)
+  tab.click("Undo")
+  come_back(tab, 1)
+  expect deal(tab) == "13 January 2027" and room_listing(tab) == [finished_card]
+}
+
+test "a voyage with no moves gives way, and so does one that started by itself" {
+  set_time_limit(120s)
+  tab = open_tab("/")
+  lay(tab, 1, 11, 11)
+  tab.click("Undo")
+  come_back(tab, 9)
+  expect deal(tab) == "12 January 2027" and hand(tab) == "Causeway Crescent Headland"
+  expect tab.is_disabled("Undo") and tab.is_disabled("Redo") and room_listing(tab).is_empty()
+  expect tab.is_visible(greeting) and tab.count(css(".toast")) == 1
+  come_back(tab, 1)
+  expect deal(tab) == "13 January 2027" and tab.is_visible(greeting)
+}
+
+test "a deal that isn't named by a date stays, with no moves or with 40" {
+  set_time_limit(120s)
+  tab = open_tab("/#{link.encode(Course { seed: 123_456_789, moves: [] }) else ""}")
+  tab.click("Sail this deal")
+  if each(false, true) {
+    load(tab, List.filled(39, playing.bay_move), seed: 123_456_789)
+    lay(tab, 1, 11, 11)
+    expect tab.is_visible("Voyage complete")
+  }
+
+  before = all_that_is_saved(tab)
+  come_back(tab, 1)
+  expect deal(tab) == "Deal 123456789" and all_that_is_saved(tab) == before
+}
+
+test "a save with no day of play stays until it has one" {
+  set_time_limit(120s)
+  tab = open_long_voyage(40)
+  for days in [9, 1] {
+    come_back(tab, days)
+    expect figures(tab) == "208 7 ∞" and tab.is_visible("Voyage complete")
+  }
+
+  tab.click("Keep building")
+  tab.click("Undo")
+  tab.click("Redo")
+  come_back(tab, 1)
+  expect deal(tab) == "14 January 2027"
+}
+
+test "the day changes at the player's own midnight, but not on a page that's left open" {
+  set_time_limit(120s)
+  tab = open_blank_tab()
+  tab.set_time_zone("America/New_York")
+  load(tab, long_voyage.recording().moves[..39], seed: 20_821)
+
+  // It's 04:00 there. The move is at 18:30, and the reloads are at 23:58 and 00:02.
+  wait(14h + 30m)
+  tab.visit("/")
+  play_long_move(tab, 40)
+  wait(5h + 28m)
+  tab.reload()
+  expect deal(tab) == "3 January 2027"
+  wait(4m)
+  tab.hide()
+  tab.show()
+  expect deal(tab) == "3 January 2027" and tab.is_visible("Voyage complete")
+  tab.reload()
+  expect deal(tab) == "4 January 2027"
+}
+
+test "on a phone, the greeting leaves the top buttons and the hand clear" {
+  set_time_limit(120s)
+  tab = play_long_voyage(40)
+  tab.resize(390, 844)
+  come_back(tab, 1)
+  tab.screenshot("todays_deal")
+  expect tab.is_visible(greeting)
+  expect_controls_clear(tab, 390, 844)
+  tab.tap("Chart room")
+  expect tab.is_visible(greeting) and tab.count(css(".kept")) == 1
+}
+
+test "today's deal is the same whether it starts by itself or is chosen" {
+  set_time_limit(120s)
+  tab = play_long_voyage(40)
+  come_back(tab, 1)
+  chooser = open_tab("/", browser: "chooser")
+  ask_for(chooser, "Random deal")
+  ask_for(chooser, "Today's deal")
+  expect shown_map(tab) == shown_map(chooser) and hand(tab) == hand(chooser)
+  expect tab.stored(:local, "voyage") == chooser.stored(:local, "voyage")
+}

@@ -170,3 +170,107 @@ test "today's deal is the same whether it starts by itself or is chosen" {
   expect shown_map(tab) == shown_map(chooser) and hand(tab) == hand(chooser)
   expect tab.stored(:local, "voyage") == chooser.stored(:local, "voyage")
 }
+
+test "a finished voyage that can't be kept stays, and the page says why without asking" {
+  set_time_limit(120s)
+  tab = play_long_voyage(40)
+  is_full = each(true, false)
+  if is_full { fill_room(tab) } else { tab.set_storage_full(true) }
+  before = all_that_is_saved(tab)
+  come_back(tab, 1)
+  reason = if is_full {
+    "The chart room is full."
+  } else {
+    "The map couldn't be kept, because this browser won't save it."
+  }
+
+  expect tab.texts(css(".toast")).size == 1
+    and tab.is_visible("Today's deal wasn't started. {reason}")
+  expect tab.is_visible("Voyage complete") and tab.count(css("dialog")) == 1
+  expect deal(tab) == "3 January 2027" and all_that_is_saved(tab) == before
+
+  if is_full { tab.store(:local, "charts", none) } else { tab.set_storage_full(false) }
+  tab.reload()
+  expect deal(tab) == "4 January 2027" and room_listing(tab) == [finished_card]
+}
+
+test "a voyage with no moves gives way even if the room is full" {
+  tab = open_tab("/")
+  ask_for(tab, "Today's deal")
+  fill_room(tab)
+  before = saved_charts(tab)
+  come_back(tab, 1)
+  expect deal(tab) == "4 January 2027" and saved_charts(tab) == before
+}
+
+test "opening a link leaves the voyage alone until the page is opened without one" {
+  set_time_limit(120s)
+  tab = play_long_voyage(40)
+  before = all_that_is_saved(tab)
+  tab.close()
+  wait(24h)
+  viewer = open_tab("/#{link.encode(Course(long_voyage.after(3))) else ""}")
+  expect viewer.is_visible(banner) and not viewer.is_visible(greeting)
+  viewer.click("Back to my voyage")
+  expect figures(viewer) == "208 7 ∞" and all_that_is_saved(viewer) == before
+  viewer.reload()
+  expect deal(viewer) == "4 January 2027" and viewer.is_visible(greeting)
+}
+
+test "a damaged link doesn't hold up today's deal" {
+  set_time_limit(120s)
+  tab = play_long_voyage(40)
+  tab.close()
+  wait(24h)
+  next = open_tab("/#cut")
+  expect next.is_visible("That link is damaged.") and next.is_visible(greeting)
+  expect deal(next) == "4 January 2027"
+}
+
+test "if the records were lost, a voyage that gives way still counts toward them" {
+  set_time_limit(120s)
+  tab = play_long_voyage(40)
+  tab.store(:local, "records", none, is_heard: false)
+  come_back(tab, 1)
+  tab.click("New voyage")
+  expect deal(tab) == "4 January 2027" and tab.texts(css("#sighted")) == ["8 of 12"]
+  expect tab.is_visible("Your best voyage found 208 wonder.")
+}
+
+test "a tab that was left open follows one that opens on today's deal, and the map is kept once" {
+  set_time_limit(120s)
+  first = play_long_voyage(40)
+  wait(24h)
+  second = open_tab("/")
+  expect second.is_visible(greeting) and not first.is_visible("Voyage complete")
+  lay(first, 1, 11, 11)
+  third = open_tab("/")
+  for tab in [first, second, third] {
+    expect deal(tab) == "4 January 2027" and figures(tab).ends_with(" 39")
+  }
+
+  expect saved_charts(third) == [(20_821, 40)] and not third.is_visible(greeting)
+}
+
+test "playing today in another tab keeps the voyage, even if this tab missed that" {
+  set_time_limit(120s)
+  tab = play_long_voyage(40)
+  tab.click("Keep building")
+  fill_room(tab)
+  wait(24h)
+  played_today = (tab.stored(:local, "voyage") else "").replace("_on\":20821", "_on\":20822")
+  tab.store(:local, "voyage", played_today, is_heard: false)
+  ask_for(tab, "Today's deal")
+  tab.store(:local, "charts", none)
+  tab.reload()
+  expect figures(tab) == "208 7 ∞" and not tab.is_visible(greeting)
+}
+
+test "only a date before today gives way, and not if it was played on a later day" {
+  expect [0, 20_821].all(seed => gives_way(Voyage(seed), 20_821, today: 20_822))
+  expect not [-1, 20_822, 20_823, 100_000].any(
+    seed => gives_way(Voyage(seed), 20_821, today: 20_822)
+  )
+  expect not gives_way(Voyage(100_000), 100_000, today: 100_001)
+  expect not gives_way(Voyage(20_821), 20_823, today: 20_822)
+}

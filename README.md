@@ -34,7 +34,9 @@ date, unless they ask for a random one, and a voyage keeps the deal that it bega
 last 60 moves, and reloading doesn't let you go further back. Redo doesn't outlast a reload, another
 tab's save or a new voyage. An undo doesn't take back a sighting or a best score.
 
-Messages leave the three top buttons, the hand and Place clear.
+Messages leave the three top buttons, the hand and Place clear. They're over the log on a wide screen, and
+otherwise over the map, or below the hand once the map has scrolled away. The notice of a failed save is
+at the foot of the map.
 
 The voyage, the charts, the field guide and your best score are kept in the browser, though one that's
 killed can lose its last minute. A damaged save loses its moves from the first impossible one. A tab that
@@ -196,6 +198,11 @@ These hold for every map that can be made.
   player has said yes. That the yes or the save was about that very chart or voyage, that the browser's
   refusals are noticed, and that a swap keeps the old voyage or is taken back, are only tested (app.stet,
   sailing.stet).
+- **Opening on today's deal.** A voyage gives way just when the three conditions above are all so. One
+  that's part-way through, built on, played today or on today's deal never does. Unless the player asks, a
+  deal starts only after that rule has said yes, and its seed is today's, worked out as for the "Today's
+  deal" button. That asks nothing. Working out today's date, recording the day of play, that the rule is
+  given the right voyage and day, and that the deal then does start, are only tested (daily.stet, app.stet).
 - **Viewing.** After any move, a replay has just the voyage that playing those moves on that deal makes,
   with its map, names, hand and log. It stops short only at an impossible move. Opening a chart from the
   room saves nothing, and keeping a link's chart saves only the room. That the page draws that replay,
@@ -227,6 +234,8 @@ first impossible move.
 - The chart room and links on the page: two tabs, a full room, a browser that won't save, and the layout
   of the room and of a viewed chart. The packing of moves and one link are pinned. **If those tests in
   course.tests or link.tests fail, the change would rewrite people's charts or break their links.**
+- The opening on the page: midnight, old saves, a full room, a browser that won't save, links and other tabs.
+- That messages leave the controls clear, at seven sizes and as the page scrolls.
 - That the whole field guide and its hint show without scrolling, in windows from 1153 by 650 up.
 
 Depths are also compared with a separate model, which counts the shores between a square and the sea,
@@ -234,7 +243,8 @@ names with one that lets the old places choose in turn, and the room with a plai
 
 Speed is measured by hand. The room isn't read until it's needed, and it saves each card's map and
 figures, so it opens in about a fifth of a second with 30 charts, of 160 moves or of 2,000. Viewing or
-resuming a chart replays it, which takes about as long as loading it.
+resuming a chart replays it, which takes about as long as loading it. Opening on today's deal takes about
+as long as a reload, even with 29 charts of 2,000 moves in the room.
 
 ## The code
 
@@ -242,12 +252,12 @@ It's all in site/src.
 
 | | |
 |-|-|
-| Rules, with no vars or views | grid, cluster, regions, nesting, place, names, atlas, wildlife, news, deck, voyage, records, course, room, replay, link |
+| Rules, with no vars or views | grid, cluster, regions, nesting, place, names, atlas, wildlife, news, deck, voyage, records, course, room, replay, link, daily |
 | Geometry | shoreline, scenery |
 | State | game, aim, splash, archive, sailing, viewing, sharing |
-| Views | app, board, chart, life, animals, hand, status, family, logbook, guide, help, harbor, ending, chart_room, viewer |
+| Views | app, board, chart, life, animals, hand, status, family, logbook, guide, help, harbor, ending, chart_room, viewer, messages |
 
-It uses Stet's look, icons, dialogs, toasts, tooltips, shortcuts, tree view and undo. It leaves out
+It uses Stet's look, icons, dialogs, toasts, notices, tooltips, shortcuts, tree view and undo. It leaves out
 extra/zoomable, because a drag, a double click and the arrow keys on the map are all needed for
 placing clusters, and the arrows step through a viewed chart. On a phone, the browser's own pinch zooms
 instead. It leaves out extra/data_table, because the chart room is a gallery of maps in one fixed order,

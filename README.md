@@ -156,7 +156,8 @@ A save holds only moves, so its names and wonder are always worked out by these 
 
 ## What's proved
 
-These hold for every map that can be made.
+These hold for every map that can be made. Nothing is proved about what the page draws, about saving the
+voyage, or about keeping tabs in step. Those are only tested, and REVIEWS.md has cases where they go wrong.
 
 - **Joining.** Each place is all land or all water, is in one piece by rule 1, and joins nothing
   outside itself. Edges and corners there are those of the rows and columns that you see. Dividing a
@@ -186,31 +187,31 @@ These hold for every map that can be made.
   each species are only tested (nesting.stet, wildlife.stet).
 - **Records.** Recording a voyage never lowers the best score or takes back a sighting. It sights the
   animals down to the map's deepest place, and takes the score only if that's higher and just 40 moves
-  have been made. Adding those to the saved records keeps the higher of each. That the page records each
-  move, whether played or loaded, and saves the result, is only tested (records.stet).
+  have been made. Adding those to the saved records keeps the higher of each. That every move is recorded,
+  whether played or loaded, and that the records are then saved, is only tested (records.stet).
 - **The room.** Keeping puts a chart on top, and leaves the rest in order. It never drops a chart or
   makes the player's own one shared, and no two have the same deal and moves. It's refused just when the
   chart is new, there are already 30 and it isn't a swap, and then nothing changes. Removing takes just
   that chart. Saving the room and reading it back, and each card's map and figures, are only tested
   (room.stet).
-- **Losing nothing unasked.** A chart is removed only after the player has said yes, or resuming it has
-  succeeded. If the voyage has a move, a new deal starts only after saving the room has succeeded, or the
-  player has said yes. That the yes or the save was about that very chart or voyage, that the browser's
-  refusals are noticed, and that a swap keeps the old voyage or is taken back, are only tested (app.stet,
+- **Asking before a loss.** A chart is removed only after the player has said yes, or it has been resumed.
+  A new deal replaces a voyage that has a move only after the room has been saved, or the player has said
+  yes. The rest is only tested: that the yes or the save was about that very chart or voyage, that the page
+  notices when the browser won't save, and that Resume keeps the voyage that it replaces (app.stet,
   sailing.stet).
-- **Opening on today's deal.** A voyage gives way just when the three conditions above are all so. One
-  that's part-way through, built on, played today or on today's deal never does. Unless the player asks, a
-  deal starts only after that rule has said yes, and its seed is today's, worked out as for the "Today's
-  deal" button. That asks nothing. Working out today's date, recording the day of play, that the rule is
-  given the right voyage and day, and that the deal then does start, are only tested (daily.stet, app.stet).
-- **Viewing.** After any move, a replay has just the voyage that playing those moves on that deal makes,
-  with its map, names, hand and log. It stops short only at an impossible move. Opening a chart from the
-  room saves nothing, and keeping a link's chart saves only the room. That the page draws that replay,
-  that nothing else in viewing touches the voyage or the records, and that a resumed chart is as it
-  was, are only tested (replay.stet, viewing.stet).
-- **Links.** There's a link's code just when there are at most 1,000 moves, and it reads back as the same
-  deal and moves. With its #, it has at most 300 characters for 40 moves. One that's cut short anywhere
-  is refused, and one that's accepted has at most 1,000 moves, all of which were played. That a sound
+- **Opening on today's deal.** The rule lets a voyage be replaced just when the three conditions above are
+  all so, and so never one that's part-way through, built on, played today or on today's deal. The opening
+  starts a deal only if that rule allows it, and asks no question. It finds today's deal in the same way as
+  the "Today's deal" button. The rest is only tested: working out today's date and the day of play, that
+  the rule is given the right voyage, that the deal then does start, and that nothing else replaces a voyage
+  unless the player asks (daily.stet, app.stet).
+- **Viewing.** A chart that's replayed to any move has just the map, names, hand and log that playing those
+  moves on that deal makes. The replay stops short only at an impossible move. Opening a chart from the room
+  saves nothing, and keeping a link's chart saves only the room. That nothing else in viewing touches the
+  voyage or the records, and that a resumed chart is as it was, are only tested (replay.stet, viewing.stet).
+- **Links.** A chart has a link just when it has at most 1,000 moves, and the link reads back as the same
+  deal and moves. For 40 moves, it adds at most 300 characters from the # on. A link that's cut short in
+  that part is refused, and one that's accepted has at most 1,000 moves, all of them possible. That a sound
   link opens, and one with a changed character doesn't, are only tested (course.stet, link.stet).
 
 It's proved that working out a move always ends. That it never panics is only tested, and the proofs

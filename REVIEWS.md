@@ -69,3 +69,54 @@ deal of 3 January 2027. I tried these, and found nothing but what's below:
   is set aside where a player can't reach it. I had to damage the save by hand.
 - **On a phone, the opening's messages cover part of the room.** With five charts at 390 by 844, they hide the
   newest chart's deal and wonder, and a third of the close button, until they fade.
+
+## 8 January 2027, a second look, at e2aef9f
+
+The code is as it was for the review above, and I didn't try its bugs again. I drove the built page in
+Chromium, with touch and the pen emulated, and looked where that review hadn't. I tried these, and found
+nothing but what's below:
+
+- 1,200 random steps of placing, undo, redo, new voyages, Resume and View. At 48 stops, the map, animals, tree,
+  log and hand matched a fresh load, and each of 709 moves gained or cost just what was forecast.
+- Small and short windows, large default text, dark mode, pinching, a pen, and Caps Lock.
+- Storage that's blocked outright, and coming Back to a cached page after another tab has played.
+- The clocks going back, or the time zone changing, while the page is open.
+- A link that opens while the page is asking about a loss, and a chart that another tab resumes meanwhile.
+- Keeping, sailing and reloading the largest and smallest seeds, and the viewer's keys in its slider and tree.
+- Speed. A step through a 1,000-move link takes half a second at most. A move at 2,000 takes under half a
+  second, or about one if a second tab shares the process.
+
+### Bugs, worst first
+
+**5. In a small window that's a little wider than it's tall, the map shrinks to nothing.**
+
+- Input: open the long voyage at move 39, by touch, at 412 by 360, which is about half of a phone's split
+  screen. Tap the middle of the map. Or open it at 341 by 162, which is a 1366 by 650 window zoomed to 400%.
+- Right answer: a map that can be played on, even if the page has to scroll, and a line below it that says
+  "Careful!" and why. At 412 by 375, just 15 pixels taller, the map is 368 pixels wide.
+- What it did: at 412 by 360 the map is 60 pixels wide, so a square is under 3. The forecast has no width, so
+  a move that costs 65 wonder shows only "−65" on red, and Place. "Here's today's deal." is cut to "Here" and
+  part of "toda". The map is 8 pixels wide at 360 by 310, and isn't there at all at 341 by 162 or 320 by 256.
+
+**6. Pinching to zoom moves the cluster that's been aimed.**
+
+- Input: by touch, at 390 by 844, open the long voyage at move 39. Tap the map at (59, 175), which aims the
+  Cove, with "No ring closes, and nothing is lost." Put two fingers at (160, 257) and (230, 222), and spread
+  them to (120, 277) and (270, 202).
+- Right answer: the page zooms, and the cluster stays where it was aimed. README.md gives the pinch as the way
+  to zoom on a phone, where a square is 17 pixels wide, and so it's how a player would check their aim.
+- What it did: the page zoomed, and the cluster moved one square up and one to the right, where it reads
+  "Careful! Loch Tealbourne drains into the sea." Of 22 pinches like it, 20 moved the cluster, and so did 2 of
+  12 that zoomed back out. The forecast does follow the cluster, and nothing is placed until Place is pressed.
+
+### For the owner to decide
+
+- **Undo can lose a chart, with no question.** Resume the long voyage's chart of 40 moves, and hold Ctrl+Z to
+  look back at its start. Then choose "Today's deal". The room is empty, and the map is gone for good.
+  README.md says that a resumed chart leaves the room, and that undone moves aren't kept.
+- **A pen that can't hover gets no warning in time.** One tap of a pen placed a cluster at once, and took the
+  long voyage at move 160 from 1,774 wonder to 620. A finger would only have aimed. README.md says that a pen
+  is a mouse.
+- **On a phone that's held sideways, long forecasts are cut off.** At 844 by 340 and 667 by 330, nearly half of
+  54 aims at move 38 overflowed the line, by up to two rows of text. "Careful!" and the cost still show, and the
+  line has a scroll bar.

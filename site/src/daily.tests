@@ -4,8 +4,8 @@ import ./course { Course }
 import ./link
 import ./long_voyage
 import ./playing {
-  all_that_is_saved, ask_for, banner, expect_controls_clear, figures, fill_room, lay, load,
-  open_long_voyage, play_long_move, resume_chart, room_listing, saved_charts, shown_map,
+  all_that_is_saved, ask_for, banner, expect_controls_clear, fail_to_save, figures, fill_room, lay,
+  load, open_long_voyage, play_long_move, resume_chart, room_listing, saved_charts, shown_map,
 }
 
 with test_tabs
@@ -250,6 +250,24 @@ test "a tab that was left open follows one that opens on today's deal, and the m
   }
 
   expect saved_charts(third) == [(20_821, 40)] and not third.is_visible(greeting)
+}
+
+test "a tab that once failed to save goes on saving after another has opened on today's deal" {
+  set_time_limit(120s)
+  first = play_long_voyage(40)
+  first.click("Keep building")
+  fail_to_save(first, 41)
+  wait(24h)
+  open_tab("/").close()
+  ask_for(first, "Today's deal")
+  for _ in 0..12 { lay(first, 1, 11, 11) }
+  for _ in 0..2 {
+    expect deal(first) == "4 January 2027" and figures(first).ends_with(" 28")
+    first.reload()
+  }
+
+  expect room_listing(first)
+    == ["3 January 2027 | 41 moves, depth 7 | 206 wonder | 208 after move 40", finished_card]
 }
 
 test "playing today in another tab keeps the voyage, even if this tab missed that" {

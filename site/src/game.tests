@@ -2,8 +2,9 @@ import test_tabs { BrowserTab, css, open_blank_tab, open_tab, wait }
 import ./cluster { Pose }
 import ./long_voyage { Recording }
 import ./playing {
-  ask_for, bay_move, close_the_bay, drain_the_lake, figures, fill_room, lay, load, open_bay,
-  open_game, open_long_voyage, play_long_move, press_on_card, resume_chart,
+  caught_up, fail_to_save, saved_voyage, shown_map, ask_for, bay_move, close_the_bay,
+  drain_the_lake, figures, fill_room, lay, load, open_bay, open_game, open_long_voyage,
+  play_long_move, press_on_card, resume_chart,
 }
 
 with test_tabs
@@ -82,6 +83,27 @@ test "a tab that once failed to save doesn't erase what another has saved since"
   expect figures(first) == "16 2 38" and first.has_text(css("body"), "saved")
 }
 
+test "a tab that once failed to save catches up with another's move, and then saves its own" {
+  set_time_limit(120s)
+  first = open_long_voyage(10)
+  fail_to_save(first, 11)
+  second = open_tab("/")
+  lay(second, 1, 11, 11)
+  theirs = saved_voyage(second).moves
+  expect theirs.size == 11 and theirs[10] != long_voyage.recording().moves[10]
+  second.close()
+
+  // The message waits for a player who's still in the other tab.
+  wait(1m)
+  for _ in 0..12 { lay(first, 2, 11, 11) }
+  expect first.is_visible(caught_up) and figures(first).ends_with(" 17")
+  expect saved_voyage(first).moves[..11] == theirs
+  wait(3s)
+  played = shown_map(first)
+  first.reload()
+  expect shown_map(first) == played
+}
+
 type Deed = lay | undo | redo | sail
 
 test "whatever a tab does after missing some moves, it keeps them and catches up" {
@@ -112,7 +134,7 @@ test "whatever a tab does after missing some moves, it keeps them and catches up
 
   expect json.decode<Recording>(tab.stored(:local, "voyage") else "") == missed
   expect figures(tab) == shown
-  expect tab.is_visible("Another tab had played on, so this one has caught up instead.")
+  expect tab.is_visible(caught_up)
 }
 
 test "a voyage that couldn't be saved, or whose save was removed, is saved with the next move" {

@@ -3,7 +3,7 @@
 import json
 import test_tabs { BoundingBox, BrowserTab, css, open_tab }
 import ./cluster { Pose }
-import ./long_voyage
+import ./long_voyage { Recording }
 import ./room { KeptChart, Room }
 import ./voyage { Move, Voyage }
 
@@ -133,6 +133,22 @@ pub fn shown_map(tab: BrowserTab) -> List<Text> {
     i => tab.attribute(css(".chart .shore:nth-of-type({i + 1}) .ground"), "d") else "",
   )
   tab.texts(css(".figures dd, #deal, [role=treeitem], .log p, .life text")) + drawn + shores
+}
+
+pub const caught_up = "Another tab had played on, so this one has caught up instead."
+
+pub fn saved_voyage(tab: BrowserTab) -> Recording {
+  json.decode<Recording>(tab.stored(:local, "voyage") else "")
+}
+
+// The storage is full for just this move of the long voyage, and the notice is dismissed.
+pub fn fail_to_save(tab: BrowserTab, number: Size) {
+  tab.set_storage_full(true)
+  play_long_move(tab, number)
+  if number == 40 { tab.click("Keep building") }
+  expect tab.has_text(css(".notices"), "couldn't be saved")
+  tab.click(css(".notices button"))
+  tab.set_storage_full(false)
 }
 
 pub fn all_that_is_saved(tab: BrowserTab) -> List<Text?> {

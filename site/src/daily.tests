@@ -256,7 +256,7 @@ test "a tab that once failed to save goes on saving after another has opened on 
   set_time_limit(120s)
   first = play_long_voyage(40)
   first.click("Keep building")
-  fail_to_save(first, 41)
+  fail_to_save(first, () => play_long_move(first, 41))
   wait(24h)
   open_tab("/").close()
   ask_for(first, "Today's deal")

@@ -86,7 +86,7 @@ test "a tab that once failed to save doesn't erase what another has saved since"
 test "a tab that once failed to save catches up with another's move, and then saves its own" {
   set_time_limit(120s)
   first = open_long_voyage(10)
-  fail_to_save(first, 11)
+  fail_to_save(first, () => play_long_move(first, 11))
   second = open_tab("/")
   lay(second, 1, 11, 11)
   theirs = saved_voyage(second).moves

@@ -141,11 +141,10 @@ pub fn saved_voyage(tab: BrowserTab) -> Recording {
   json.decode<Recording>(tab.stored(:local, "voyage") else "")
 }
 
-// The storage is full for just this move of the long voyage, and the notice is dismissed.
-pub fn fail_to_save(tab: BrowserTab, number: Size) {
+// The storage is full for just these steps, and then the notice is dismissed.
+pub fn fail_to_save(tab: BrowserTab, steps: fn()) {
   tab.set_storage_full(true)
-  play_long_move(tab, number)
-  if number == 40 { tab.click("Keep building") }
+  steps()
   expect tab.has_text(css(".notices"), "couldn't be saved")
   tab.click(css(".notices button"))
   tab.set_storage_full(false)

@@ -44,6 +44,16 @@ has missed another's moves catches up with them, in place of the step that you a
 every move's news, however long the voyage. Loading replays every move and draws that whole log, which
 takes about a second for 500 moves, and four for 2,000.
 
+If the browser won't save, the page says so and you may play on. It tries again at each step, and as the
+tab is closed or reloaded. If another tab saves a voyage that has moves first, the unsaved moves give way,
+and a message that this tab has caught up stays until it's dismissed. They don't give way to a voyage with
+no moves, such as a deal that has just started, but are saved over it.
+
+This always holds:
+
+- Every move is saved, unless the page has said that it can't save and the browser still won't, or it has
+  said that it has caught up with another tab. A tab never erases another's moves.
+
 ## Opening on today's deal
 
 When the page is opened or reloaded, it starts today's deal by itself if all of these are so:
@@ -67,7 +77,8 @@ The ticket leaves these cases open, and this is how they were decided:
   replaces it. Asking for a new voyage and then not going on isn't playing, and nor is a key that does nothing.
 - The day of play is the date on the player's clock at the time. If the clock is later put back, a
   voyage stays until that date has passed.
-- The tabs share one voyage, so one that was left open follows when another opens on today's deal.
+- The tabs share one voyage, so one that was left open follows when another opens on today's deal, unless
+  its own last save failed.
 
 These always hold:
 
@@ -232,6 +243,8 @@ first impossible move.
 - All that the page shows and does: mouse, touch and keys, the tree and its lines, the guide, saving,
   two tabs at once, a tab that has fallen behind, and the layout at five sizes. The census is read back
   at depth 7, and the score, the tree, the guide and the animals at depth 11.
+- Going on after a failed save, whether another tab has played or started a deal meanwhile, or the save has
+  been removed or damaged.
 - The chart room and links on the page: two tabs, a full room, a browser that won't save, and the layout
   of the room and of a viewed chart. The packing of moves and one link are pinned. **If those tests in
   course.tests or link.tests fail, the change would rewrite people's charts or break their links.**

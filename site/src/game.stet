@@ -9,6 +9,8 @@ import ./voyage { Move, Voyage }
 import ./wildlife
 
 const max_undos = 60
+const voyage_key = "voyage"
+const records_key = "records"
 
 // The map itself is never saved. It's rebuilt by the rules, so no saved text can break them.
 // `fixed_moves` is how many of the first moves have been too far back to undo, and so still are.
@@ -21,8 +23,17 @@ data Saved is Json {
 }
 
 var first_seed = todays_seed()
-live saved = storage.slot("voyage", Saved { seed: @first_seed }, on.outside_change: restore())
-live records = storage.slot("records", Records())
+
+// Once a slot's save has failed, it hears no other tab, and its `change` fails for good if one has
+// saved. So these are compared with the storage itself, and then saved with `set`.
+live saved = storage.slot(voyage_key, Saved { seed: @first_seed }, on.outside_change: restore())
+live records = storage.slot(records_key, Records())
+live other_tabs = storage.watch(voyage_key, on.outside_change: if @saved.has_failed { catch_up() })
+
+fn stored<T: Json + Owned>(name: Str) -> T? { json.try_decode<T>(try Storage.get(:local, name)) }
+
+// The voyage that this tab last loaded or managed to save.
+var last_known = @saved.value
 
 // `earned` has the sightings and the score of every move that the session has played or replayed.
 data Session {
@@ -95,30 +106,46 @@ fn replay(from: Saved) -> Session {
 }
 
 fn restore() {
+  @last_known = @saved.value
   @session = replay(@saved.value)
   update_records()
   @is_ending_unread = @current.is_at_finish()
 }
 
 // The records are saved apart from the voyage, so they may have been lost while it was kept.
-task catch_up { update_records() }
+task mend_records { update_records() }
+
+// What couldn't be saved gets a last try, in case the browser will save it by now.
+task save_on_leaving {
+  loop {
+    await Window.wait_for(["pagehide"])
+    if @saved.has_failed { save() }
+    update_records()
+  }
+}
+
+// Takes up the saved voyage if it has moves and this tab hasn't seen it, and returns whether it
+// did.
+fn catch_up() -> ignorable Bool {
+  newest = stored<Saved>(voyage_key) else return false
+  if newest == @last_known or newest.moves.is_empty() { return false }
+
+  // If unsaved moves give way, the message waits to be read, since the player may be in the other
+  // tab.
+  duration = if @saved.has_failed { 0s } else { 5s }
+  toasts.show("Another tab had played on, so this one has caught up instead.", duration: duration)
+  @saved.set(newest)
+  restore()
+  true
+}
 
 // Moves that this tab hasn't heard of are never saved over. It takes up that voyage instead, and
 // returns false.
 pub fn save() -> ignorable Bool {
-  (known, ours) = (@saved.value, @session.to_saved())
-  is_behind = @saved.change(newest => {
-    if newest != known and not newest.moves.is_empty() { return true }
-    newest = copy ours
-    false
-  })
-
-  if is_behind {
-    restore()
-    toasts.show("Another tab had played on, so this one has caught up instead.")
-  }
-
-  not is_behind
+  if catch_up() { return false }
+  @saved.set(@session.to_saved())
+  if not @saved.has_failed { @last_known = @saved.value }
+  true
 }
 
 // Saving alone isn't playing, since that's also how a tab finds out that it's behind.
@@ -143,10 +170,11 @@ fn announce_sightings() {
 
 // This saves only if there's something new, so a tab that's just looking on seldom writes.
 fn update_records() {
-  earned = @session.earned
   var noted = copy @records.value
-  noted.add(earned)
-  if noted != @records.value or @records.has_failed { @records.change(it => it.add(earned)) }
+  noted.add(@session.earned)
+  if noted == @records.value and not @records.has_failed { return }
+  if stored<Records>(records_key) is some(newest) { noted.add(newest) }
+  @records.set(noted)
 }
 
 pub fn undo_move() {

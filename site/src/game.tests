@@ -78,9 +78,11 @@ test "a tab that once failed to save doesn't erase what another has saved since"
   first.set_storage_full(false)
   close_the_bay(second)
   drain_the_lake(second)
+  expect figures(first) == "15 2 38" and first.is_visible(caught_up)
+  theirs = saved_voyage(second).moves
   lay(first, 1, 11, 11)
-  expect figures(second) == "15 2 38"
-  expect figures(first) == "16 2 38" and first.has_text(css("body"), "saved")
+  expect saved_voyage(first).moves[..2] == theirs
+  expect figures(first) == figures(second) and figures(first).ends_with(" 37")
 }
 
 test "a tab that once failed to save catches up with another's move, and then saves its own" {

@@ -38,7 +38,6 @@ test "after a failed save, every move is saved or gives way to another tab's, wi
   set_time_limit(120s)
   (meanwhile, deed) = (each(Meanwhile.all), each(Deed.all))
   tab = open_bay()
-  tab.set_frame_rate(4)
   fail_to_save(tab, () => lay(tab, 2, 11, 11))
   theirs = let_happen(tab, meanwhile)
   standing = theirs else [bay_move, Voyage(0).move_toward(grid.square_count / 2, 1, Pose {})]

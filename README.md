@@ -25,6 +25,10 @@ never is, even in a place that the warning has outlined in red.
 - **Keys:** 1, 2 and 3 choose a cluster and go to the map, where the arrows aim and Enter places.
   R turns, F flips and Ctrl+Z undoes.
 
+A double click or tap that closes a dialog or a message does just what one does. For half a second after
+it closes, a press within 30 pixels of the same spot is ignored, and starts that half second again. A
+press that's later or further away counts.
+
 The family tree has a line from each parent to its children, and each place's wonder beside its name.
 
 Your score, called wonder, is what all the animals on the map are worth. A place starts with one
@@ -49,8 +53,9 @@ tab is closed or reloaded. If another tab saves a voyage that has moves first, t
 and a message that this tab has caught up stays until it's dismissed. They don't give way to a voyage with
 no moves, such as a deal that has just started, but are saved over it.
 
-This always holds:
+These always hold:
 
+- A cluster is laid only when the player places it, and where they aimed it.
 - Every move is saved, unless the page has said that it can't save and the browser still won't, or it has
   said that it has caught up with another tab. A tab never erases another's moves.
 
@@ -245,6 +250,7 @@ first impossible move.
   at depth 7, and the score, the tree, the guide and the animals at depth 11.
 - Going on after a failed save, whether another tab has played or started a deal meanwhile, or the save has
   been removed or damaged.
+- That a second click or tap does nothing, after the first has closed a dialog or a message.
 - The chart room and links on the page: two tabs, a full room, a browser that won't save, and the layout
   of the room and of a viewed chart. The packing of moves and one link are pinned. **If those tests in
   course.tests or link.tests fail, the change would rewrite people's charts or break their links.**

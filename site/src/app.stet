@@ -10,6 +10,7 @@ import ./board { Board }
 import ./chart { Chart }
 import ./chart_room { ChartRoom }
 import ./daily
+import ./double_clicks
 import ./ending { Ending }
 import ./family { FamilyTree }
 import ./game
@@ -94,7 +95,11 @@ view Page() {
     (@is_in_harbor, @is_in_chart_room, @shows_help) = (false, false, false)
   }
 
-  <main class="light" on.keydown={if @listener.press(event, @offered) is some(id) { perform(id) }}>
+  <main
+    class="light"
+    on.mount={double_clicks.listen()}
+    on.keydown={if @listener.press(event, @offered) is some(id) { perform(id) }}
+  >
     <header class="masthead">
       <h1>"Islands " <em>"Within"</em> " Lakes"</h1>
       <nav>

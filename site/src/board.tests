@@ -1,7 +1,7 @@
 import test_tabs { BrowserTab, css }
 import ./cluster { Pose }
 import ./playing {
-  aim_long_move, close_the_bay, figures, hold, lookout, open_game, open_long_voyage,
+  aim_long_move, close_the_bay, figures, hold, lookout, open_by_touch, open_game, open_long_voyage,
 }
 import ./voyage { Move }
 
@@ -149,6 +149,43 @@ test "a finger taps and drags to aim, and only the button places" {
   expect held_water(tab) == [12, 16] and figures(tab) == "8 2 40"
   tab.tap("Place")
   expect figures(tab) == "17 3 39"
+}
+
+// The fingers are put on the map, at points that are measured from the window's corner.
+fn finger_on_map(tab: BrowserTab, x: F64, y: F64, finger: Int) {
+  board = tab.bounding_box(css("#board"))
+  tab.finger_down(css("#board"), x - board.x, y - board.y, finger: finger)
+}
+
+fn aimed(tab: BrowserTab) -> List<Text> {
+  tiles = List.filled_by(tab.count(css(".held .tile")), i => {
+    ["x", "y"]
+      .map(axis => tab.attribute(css(".held .tile:nth-child({i + 1})"), axis) else "")
+      .join(" ")
+  })
+
+  tiles + tab.texts(css(".lookout"))
+}
+
+test "pinching to check a harmless move leaves it where it was aimed" {
+  set_time_limit(120s)
+  tab = open_by_touch(39, 390, 844)
+  finger_on_map(tab, 59.0, 175.0, 1)
+  tab.finger_up()
+  expect lookout(tab) == "No ring closes, and nothing is lost."
+  (before, board) = (aimed(tab), tab.bounding_box(css("#board")))
+  finger_on_map(tab, 160.0, 257.0, 1)
+  finger_on_map(tab, 230.0, 222.0, 2)
+  for step in 1..=10 {
+    (across, down) = (4.0 * F64(step), 2.0 * F64(step))
+    tab.finger_move(css("#board"), 160.0 - across - board.x, 257.0 + down - board.y, finger: 1)
+    tab.finger_move(css("#board"), 230.0 + across - board.x, 222.0 - down - board.y, finger: 2)
+  }
+
+  for finger in 1..=2 { tab.finger_up(finger: finger) }
+  expect aimed(tab) == before
+  tab.tap("Place")
+  expect figures(tab).starts_with("209 ")
 }
 
 test "lifting a resting thumb doesn't throw the cluster under the other finger" {

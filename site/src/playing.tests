@@ -1,7 +1,7 @@
 // Helpers for the page tests. They play the deal for seed 0, whose first hand is a mesa, a strait
 // and a cove.
 import json
-import test_tabs { BoundingBox, BrowserTab, css, open_tab }
+import test_tabs { BoundingBox, BrowserTab, css, open_blank_tab, open_tab }
 import ./cluster { Pose }
 import ./long_voyage { Recording }
 import ./room { KeptChart, Room }
@@ -21,6 +21,16 @@ pub fn open_game(moves: [Move] = []) -> BrowserTab {
 pub fn open_long_voyage(move_count: Size) -> BrowserTab {
   (tab, saved) = (open_tab("/"), long_voyage.recording())
   load(tab, saved.moves[..move_count], seed: saved.seed)
+  tab
+}
+
+// The long voyage, on a touch screen of this size.
+pub fn open_by_touch(move_count: Size, width: Int, height: Int) -> BrowserTab {
+  (tab, saved) = (open_blank_tab(), long_voyage.recording())
+  tab.add_touch_screen()
+  tab.resize(width, height)
+  load(tab, saved.moves[..move_count], seed: saved.seed)
+  tab.visit("/")
   tab
 }
 

@@ -188,6 +188,48 @@ test "pinching to check a harmless move leaves it where it was aimed" {
   expect figures(tab).starts_with("209 ")
 }
 
+// Each finger's height in the window. At 390 by 844, 470 is on the line below the map.
+const finger_heights: List<(F64, F64)> = [(200.0, 260.0), (400.0, 470.0), (470.0, 400.0)]
+
+test "wherever two fingers land and however they move, the aim is as it was before the first" {
+  set_time_limit(120s)
+  (is_aimed, (first, second)) = (each(true, false), each(finger_heights))
+  tab = open_by_touch(0, 390, 844)
+  if is_aimed { tab.tap(css("#board")) }
+  before = aimed(tab)
+
+  // The first finger may have dragged already. The browser zooms for a long way, but not a short.
+  for head_start in [0.0, 40.0] {
+    for spread in [0.0, 4.0, 70.0, -40.0] {
+      tab.finger_down(css("main"), 100.0 + head_start, first)
+      tab.finger_move(css("main"), 100.0, first)
+      tab.finger_down(css("main"), 220.0, second, finger: 2)
+      tab.finger_move(css("main"), 100.0 - spread, first)
+      tab.finger_move(css("main"), 220.0 + spread, second, finger: 2)
+      tab.finger_up(finger: if spread > 0.0 { 1 } else { 2 })
+      left = if spread > 0.0 { 2 } else { 1 }
+      tab.finger_move(css("main"), 160.0, if left == 1 { first } else { second }, finger: left)
+      tab.finger_up(finger: left)
+      expect aimed(tab) == before
+    }
+  }
+
+  finger_on_map(tab, 59.0, 175.0, 1)
+  tab.finger_up()
+  expect aimed(tab) != before and figures(tab) == "8 2 40"
+}
+
+test "a second finger on Place lays nothing in the middle of a drag" {
+  tab = open_by_touch(0, 390, 844)
+  tab.tap(css("#board"))
+  finger_on_map(tab, 59.0, 175.0, 1)
+  tab.finger_move(css("#board"), 120.0, 200.0)
+  tab.finger_down("Place", 10.0, 10.0, finger: 2)
+  tab.finger_up(finger: 2)
+  tab.finger_up()
+  expect figures(tab) == "8 2 40"
+}
+
 test "lifting a resting thumb doesn't throw the cluster under the other finger" {
   tab = open_game()
   tab.tap(css("#board"))

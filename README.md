@@ -21,7 +21,9 @@ shrinking, show their cost without that. Each level has its own color. Water is 
 never is, even in a place that the warning has outlined in red.
 
 - **Mouse:** click to place, and right-click to turn. A pen is a mouse.
-- **Touch:** tap or drag to aim, and then press Place.
+- **Touch:** tap or drag to aim, and then press Place. Pinch to zoom. When a second finger lands, on the
+  map or off it, the aim goes back to what it was before the first did, even in the middle of a drag.
+  No finger aims again until all have lifted.
 - **Keys:** 1, 2 and 3 choose a cluster and go to the map, where the arrows aim and Enter places.
   R turns, F flips and Ctrl+Z undoes.
 
@@ -250,7 +252,8 @@ first impossible move.
   at depth 7, and the score, the tree, the guide and the animals at depth 11.
 - Going on after a failed save, whether another tab has played or started a deal meanwhile, or the save has
   been removed or damaged.
-- That a second click or tap does nothing, after the first has closed a dialog or a message.
+- That a second click or tap does nothing, after the first has closed a dialog or a message, and that two
+  fingers leave the aim alone.
 - The chart room and links on the page: two tabs, a full room, a browser that won't save, and the layout
   of the room and of a viewed chart. The packing of moves and one link are pinned. **If those tests in
   course.tests or link.tests fail, the change would rewrite people's charts or break their links.**

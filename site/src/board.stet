@@ -1,4 +1,5 @@
 // The map as something to play on, by mouse, finger or keys.
+import browser
 import ./aim
 import ./chart { Chart }
 import ./game
@@ -11,6 +12,8 @@ import ./voyage { Outcome }
 type Gesture = idle | click | tap(finger: Int, at: Square) | drag(finger: Int, at: Square)
 
 var gesture = Gesture.idle
+var aim_before_touch: Square? = none
+var is_pinching = false
 
 // The next cluster doesn't appear until the mouse is half a square from where it placed the last.
 // That leaves the new shore in view, and stops a double click from placing two.
@@ -22,12 +25,13 @@ pub view Board() {
     tabindex="0"
     role="application"
     aria-label="The map. The arrow keys move your cluster, and Enter places it."
+    on.mount={window.on_pointerdown(pressed => watch_for_pinch(pressed), capture: true)}
     on.pointerenter={reclaim_keys()}
     on.pointerdown={press(event)}
     on.pointermove={if event.touch { slide(event) } else { hover(event) }}
     on.pointerup={release(event)}
     on.pointercancel={@gesture = :idle}
-    on.pointerleave={if aim.is_by_mouse { aim.withdraw() }}
+    on.pointerleave={if aim.is_by_mouse and not event.touch { aim.withdraw() }}
     on.contextmenu.prevent={if aim.is_by_mouse { aim.turn() }}
     on.keydown={steer(event)}
   >
@@ -80,9 +84,22 @@ fn reclaim_keys() {
   if not Window.find("[role=tree]:focus", "id").is_empty() { Window.focus("board") }
 }
 
+// This hears every press before the map does, since either finger of a pinch may land off the map.
+// The first often slides before the second lands, so what it did is taken back.
+fn watch_for_pinch(event: browser.PointerEvent) {
+  @is_pinching = not event.is_primary
+  if @is_pinching and @gesture is :tap(_, _) | :drag(_, _) {
+    if @aim_before_touch is some(square) { aim.point_at(square) } else { aim.withdraw() }
+  }
+
+  @gesture = :idle
+}
+
 fn press(event: PointerEvent) {
   square = square_under(event) else return
+  if @is_pinching { return }
   if event.touch {
+    @aim_before_touch = aim.target
     aim.point_at(aim.target else square)
     @gesture = :tap(event.id, square)
   } else if event.button == 0 and not event.ctrl {

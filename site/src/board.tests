@@ -239,7 +239,7 @@ test "lifting a resting thumb doesn't throw the cluster under the other finger" 
   expect held_water(tab) == [11, 12]
 }
 
-test "of three fingers, lifted in any order, only the last to land taps, and only as it lifts" {
+test "of three fingers, lifted in any order, none taps" {
   set_time_limit(120s)
   tab = open_game()
   for order in [[1, 2, 3], [1, 3, 2], [2, 1, 3], [2, 3, 1], [3, 1, 2], [3, 2, 1]] {
@@ -248,9 +248,9 @@ test "of three fingers, lifted in any order, only the last to land taps, and onl
       tab.finger_down(css("#board"), pixels(tab, 6 * finger), pixels(tab, 3), finger: finger)
     }
 
-    for i, finger in order {
+    for finger in order {
       tab.finger_up(finger: finger)
-      expect held_water(tab) == if order[..i + 1].has(3) { [18, 4] } else { [11, 12] }
+      expect held_water(tab) == [11, 12]
     }
   }
 }

@@ -1,6 +1,9 @@
 // The page can be played in any window that's at least 320 wide and 160 high.
-import test_tabs { BrowserTab, css }
-import ./playing { figures, lookout, open_by_touch }
+import test_tabs { BrowserTab, css, open_tab }
+import ./playing { ask_for, figures, hold, lay, lookout, open_by_touch }
+import ./course { Course }
+import ./link
+import ./long_voyage
 
 with test_tabs
 
@@ -20,4 +23,63 @@ test "in half of a phone's screen, there's a map and a warning below it" {
     expect tab.bounding_box(css("#board")).width >= 200.0
     expect not tab.overflows_horizontally(css("html"))
   }
+}
+
+// These include each side of the sizes at which the layout changes.
+const widths = [320, 412, 551, 552, 800, 1152, 1153, 1920]
+const heights = [160, 220, 273, 274, 300, 360, 481, 700]
+
+fn expect_in_window(tab: BrowserTab, selector: Str, width: Int, height: Int) {
+  for box in tab.bounding_boxes(css(selector)) {
+    expect box.x >= 0.0 and box.x + box.width <= F64(width)
+    expect box.y >= 0.0 and box.y + box.height <= F64(height)
+  }
+}
+
+fn expect_a_map(tab: BrowserTab, width: Int, height: Int) {
+  tab.resize(width, height)
+  map = tab.bounding_box(css(".chart"))
+  expect map.width >= 200.0 and map.x >= 0.0 and map.x + map.width <= F64(width)
+  expect not tab.overflows_horizontally(css("html, .helm, .lookout"))
+}
+
+test "at any size there's a map, the forecast shows with it, and the hand and Place can be reached" {
+  set_time_limit(120s)
+  width = each(widths)
+  tab = open_by_touch(39, width, 700)
+  tab.tap(css("#board"))
+  for height in heights {
+    expect_a_map(tab, width, height)
+    tab.hover(css(".hand button:last-child"))
+    tab.hover("Flip")
+
+    // With the page back at its top, all of the warning shows.
+    tab.hover("How to play")
+    expect_in_window(tab, "#lookout, .lookout button", width, height)
+    expect tab.bounding_box(css("#lookout")).height < tab.bounding_box(css(".lookout")).height
+    tab.hover("Place")
+  }
+}
+
+test "at any size a viewed chart has a map, and its controls can be reached" {
+  set_time_limit(120s)
+  width = each(widths)
+  tab = open_tab("/#{link.encode(Course(long_voyage.after(39))) else ""}")
+  for height in heights {
+    expect_a_map(tab, width, height)
+    for control in ["Previous move", "Back to my voyage"] { tab.hover(control) }
+  }
+}
+
+test "in a small window, a toast and the notice of a failed save are in sight, and clear of Place" {
+  set_time_limit(120s)
+  (width, height) = each((412, 360), (320, 160), (1366, 200))
+  tab = open_by_touch(1, width, height)
+  ask_for(tab, "Random deal")
+  tab.set_storage_full(true)
+  lay(tab, 1, 11, 11)
+  hold(tab, 1, 11, 11)
+  expect_in_window(tab, ".toasts, .notices", width, height)
+  place = tab.bounding_box("Place")
+  expect not tab.bounding_boxes(css(".toasts, .notices")).any(it => it.overlaps(place))
 }

@@ -40,9 +40,14 @@ date, unless they ask for a random one, and a voyage keeps the deal that it bega
 last 60 moves, and reloading doesn't let you go further back. Redo doesn't outlast a reload, another
 tab's save or a new voyage. An undo doesn't take back a sighting or a best score.
 
+In any window from 320 by 160 up, the map is at least 200 pixels wide, and the page never scrolls sideways.
+Where that leaves no room for the panels beside it, they go below, and the forecast and Place stay at the foot
+of the window until the map has scrolled past. A forecast that's too long for its line scrolls inside it.
+
 Messages leave the three top buttons, the hand and Place clear. They're over the log on a wide screen, and
 otherwise over the map, or below the hand once the map has scrolled away. The notice of a failed save is
-at the foot of the map.
+just above the forecast. In a window that's too short to leave them a gap, messages may cover the top buttons
+or the hand.
 
 The voyage, the charts, the field guide and your best score are kept in the browser, though one that's
 killed can lose its last minute. A damaged save loses its moves from the first impossible one. A tab that
@@ -258,6 +263,7 @@ first impossible move.
   of the room and of a viewed chart. The packing of moves and one link are pinned. **If those tests in
   course.tests or link.tests fail, the change would rewrite people's charts or break their links.**
 - The opening on the page: midnight, old saves, a full room, a browser that won't save, links and other tabs.
+- The map's width, the forecast and the controls at 64 sizes, from 320 by 160 up.
 - That messages leave the controls clear, at seven sizes and as the page scrolls.
 - That the whole field guide and its hint show without scrolling, in windows from 1153 by 650 up.
 

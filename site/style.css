@@ -69,7 +69,7 @@ dialog h2 { font-size: 1.6rem; }
    and otherwise over the map. The list sets its own height inline, so only !important changes that. */
 .toasts { max-width: 18rem; }
 
-@media (max-width: 72rem) {
+@media (max-width: 72rem), (max-height: 30rem) {
   .toasts {
     --toasts-inset: 0 auto auto 0;
 
@@ -80,8 +80,9 @@ dialog h2 { font-size: 1.6rem; }
   }
 }
 
-/* On an upright screen the map scrolls away, so messages.stet finds the gap. */
-@media (max-width: 72rem) and (max-aspect-ratio: 11/10) {
+/* Where app.css has one column, the map scrolls away, so messages.stet finds the gap. */
+@media (max-width: 72rem) and (max-aspect-ratio: 11/10),
+  (width < calc(22rem + 200px)), (height < calc(4.1rem + 208px)) {
   .toasts {
     --toasts-inset: var(--gap-top) 0 auto auto;
 

@@ -38,6 +38,7 @@ nav button:hover { background: #ffffff33; }
 .guide { grid-area: guide; overflow-y: auto; }
 .waters { grid-area: waters; position: relative; align-self: center; margin-top: -1rem; }
 .waters :global(.lookout) { margin-inline: 4.3%; }
+.foot { position: relative; }
 
 .notices {
   position: absolute;
@@ -56,12 +57,10 @@ nav button:hover { background: #ffffff33; }
 }
 
 /* Three buttons have room for their words or their icons, but not for both. */
-@media (width > 72rem) {
-  nav :global(svg) { display: none; }
-}
+nav :global(svg) { display: none; }
 
 /* Without room for three columns, the map stays put while the panels scroll beside it. */
-@media (max-width: 72rem) {
+@media (max-width: 72rem), (max-height: 30rem) {
   main {
     --map-size: min(100svh - var(--lookout-height) - 8px, 100vw - 22rem);
 
@@ -77,13 +76,22 @@ nav button:hover { background: #ffffff33; }
 
   .masthead { display: flex; align-items: center; justify-content: space-between; }
   h1 { font-size: min(1.35rem, 5.2vw); }
+  nav :global(svg) { display: block; }
   nav span { display: none; }
   nav button { min-width: 2.5rem; }
   .waters { position: sticky; top: 0; align-self: start; margin-top: -8px; font-size: 0.8rem; }
 }
 
-/* On an upright screen, the map and the hand come first and the rest is below them. */
-@media (max-width: 72rem) and (max-aspect-ratio: 11/10) {
+/* A map this small is too narrow for the forecast, which takes any width that's to spare. */
+@media (height < 20.5rem) and (aspect-ratio > 11/10) {
+  main { grid-template-columns: min(22rem, 100vw - 22rem) minmax(0, 24rem); }
+  .waters > :global(:first-child) { max-width: var(--map-size); margin-inline: auto; }
+}
+
+/* On an upright screen, the map and the hand come first and the rest is below them. So they do in a
+   window that's too narrow or too short to have a map of 200 pixels beside the panels. */
+@media (max-width: 72rem) and (max-aspect-ratio: 11/10),
+  (width < calc(22rem + 200px)), (height < calc(4.1rem + 208px)) {
   main {
     grid-template:
       "masthead" "waters" "helm" "records" "guide"
@@ -92,6 +100,12 @@ nav button:hover { background: #ffffff33; }
 
   .waters { position: relative; margin: -12px -8px 0; }
   .waters :global(.lookout) { margin-inline: 8px; }
+  .foot { position: sticky; bottom: 0; }
   .helm { padding: 8px; }
   .helm :global(.hand svg) { max-width: 3.6rem; }
+}
+
+/* In such a window, the map fits between the top buttons and the forecast if it can. */
+@media (width < calc(22rem + 200px)) and (aspect-ratio > 11/10), (height < calc(4.1rem + 208px)) {
+  .waters > :global(:first-child) { max-width: max(200px, 100svh - var(--lookout-height) - 3rem); margin-inline: auto; }
 }

@@ -129,9 +129,11 @@ view Page() {
     }
     <section class="waters">
       if viewing.is_open { <Chart/> } else { <Board/> }
-      <Lookout/>
-      // Left to themselves, notices such as that of a failed save would cover Place or the hand.
-      <Notices status class="notices"/>
+      <div class="foot">
+        <Lookout/>
+        // Left to themselves, notices such as that of a failed save would cover Place or the hand.
+        <Notices status class="notices"/>
+      </div>
     </section>
     <div class="records">
       <Deal/>

@@ -1,18 +1,25 @@
-// The toasts. On an upright screen the controls scroll past them, so they move out of the way.
+// The toasts. In one column the controls scroll past them, so they move out of the way.
 import page
 import widgets/toasts
 
 // A band across the window, in pixels.
 data Gap { top: F64, height: F64 }
 
+// If no gap is this tall, a message has to cover something to be read. This stops short of Place in
+// the shortest window.
+const last_resort = Gap { top: 0.0, height: 88.0 }
+
 pub view Messages() {
-  // Until the page is scrolled, this is over the map on any upright screen.
-  var gap = Gap { top: 44.0, height: 280.0 }
+  var gap = last_resort
 
   task dodge {
+    await next_draw()
     loop {
+      if tallest_gap() is some(found) {
+        @gap = if found.height < last_resort.height { last_resort } else { found }
+      }
+
       await Window.wait_for(["scroll", "resize"])
-      if tallest_gap() is some(found) { @gap = found }
     }
   }
 

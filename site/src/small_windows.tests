@@ -1,6 +1,6 @@
 // The page can be played in any window that's at least 320 wide and 160 high.
 import test_tabs { BrowserTab, css, open_tab }
-import ./playing { ask_for, figures, hold, lay, lookout, open_by_touch }
+import ./playing { aim_long_move, ask_for, figures, hold, lay, lookout, open_by_touch }
 import ./course { Course }
 import ./link
 import ./long_voyage
@@ -41,6 +41,10 @@ fn expect_a_map(tab: BrowserTab, width: Int, height: Int) {
   map = tab.bounding_box(css(".chart"))
   expect map.width >= 200.0 and map.x >= 0.0 and map.x + map.width <= F64(width)
   expect not tab.overflows_horizontally(css("html, .helm, .lookout"))
+
+  // Nothing is squeezed out of its panel and under the next.
+  (helm, last) = (tab.bounding_box(css(".helm")), tab.bounding_box(css(".helm > :last-child")))
+  expect last.y + last.height <= helm.y + helm.height
 }
 
 test "at any size there's a map, the forecast shows with it, and the hand and Place can be reached" {
@@ -58,6 +62,17 @@ test "at any size there's a map, the forecast shows with it, and the hand and Pl
     expect_in_window(tab, "#lookout, .lookout button", width, height)
     expect tab.bounding_box(css("#lookout")).height < tab.bounding_box(css(".lookout")).height
     tab.hover("Place")
+  }
+}
+
+test "a long forecast shows whole in a small window" {
+  set_time_limit(120s)
+  tab = open_by_touch(160, 390, 844)
+  aim_long_move(tab, 161)
+  expect lookout(tab).size > 110
+  for (width, height) in [(320, 160), (412, 360), (683, 325), (1366, 274)] {
+    tab.resize(width, height)
+    expect tab.bounding_box(css("#lookout")).height < tab.bounding_box(css(".lookout")).height
   }
 }
 

@@ -1,5 +1,7 @@
-import test_tabs { css }
+import test_tabs { BrowserTab, css }
+import ./cluster { Pose }
 import ./playing { close_the_bay, drain_the_lake, open_game }
+import ./voyage { Move }
 
 test "the log tells of each turn, with the latest first" with test_tabs {
   tab = open_game()
@@ -12,4 +14,30 @@ test "the log tells of each turn, with the latest first" with test_tabs {
     "Loch Willowness forms on Pebblestead Island.",
     "Cinderhaven Island reaches depth 3.",
   ]
+}
+
+const same_spot = Move { slot: 0, pose: Pose {}, column: 5, row: 5 }
+
+fn number_of_entry(tab: BrowserTab, position: Int) -> Text {
+  tab.attribute(css(".log li:nth-child({position})"), "value") else ""
+}
+
+// A list's own numbers can't be measured, so this measures the margin that they're drawn in. A
+// digit is at least 7 pixels wide there, and so are the dot and the space together.
+fn expect_whole_numbers(tab: BrowserTab) {
+  margin = tab.bounding_box(css(".log li:first-child")).x - tab.bounding_box(css(".log")).x
+  expect margin >= 7.0 * F64(number_of_entry(tab, 1).size + 1)
+  expect not tab.overflows_horizontally(css(".log"))
+}
+
+test "move 1,234 is numbered with all of its digits" with test_tabs {
+  set_time_limit(120s)
+  tab = open_game(List.filled(1234, same_spot))
+  expect [1, 2, 3].map(position => number_of_entry(tab, position)) == ["1234", "1231", "1228"]
+  for (width, height) in [(1366, 768), (390, 844)] {
+    tab.resize(width, height)
+    tab.focus(css(".log"))
+    tab.screenshot("log_{width}")
+    expect_whole_numbers(tab)
+  }
 }

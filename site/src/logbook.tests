@@ -1,7 +1,8 @@
 import test_tabs { BrowserTab, css }
 import ./cluster { Pose }
-import ./playing { close_the_bay, drain_the_lake, open_game }
-import ./voyage { Move }
+import ./playing { close_the_bay, drain_the_lake, go_to_move, open_game, press_on_card }
+import ./room { KeptChart, Room }
+import ./voyage { Move, Voyage }
 
 test "the log tells of each turn, with the latest first" with test_tabs {
   tab = open_game()
@@ -39,5 +40,25 @@ test "move 1,234 is numbered with all of its digits" with test_tabs {
     tab.focus(css(".log"))
     tab.screenshot("log_{width}")
     expect_whole_numbers(tab)
+  }
+}
+
+test "a viewed chart shows its move numbers whole, however many digits they have" with test_tabs {
+  set_time_limit(180s)
+  var played = Voyage(0), shelf = Room()
+  for _ in 0..1100 { expect played.play(same_spot) }
+  expect shelf.keep(KeptChart(played, :shared))
+  tab = open_game()
+  tab.store(:local, "charts", shelf.to_saved())
+  tab.click("Chart room")
+  press_on_card(tab, 1, "View")
+  for number in [9, 99, 999, 1100] {
+    go_to_move(tab, number)
+    expect number_of_entry(tab, 1).size == "{number}".size
+    for (width, height) in [(320, 160), (844, 390), (1920, 1000)] {
+      tab.resize(width, height)
+      expect_whole_numbers(tab)
+      expect not tab.overflows_horizontally(css(".jump, .jump label input"))
+    }
   }
 }

@@ -264,6 +264,7 @@ first impossible move.
   course.tests or link.tests fail, the change would rewrite people's charts or break their links.**
 - The opening on the page: midnight, old saves, a full room, a browser that won't save, links and other tabs.
 - The map's width, the forecast and the controls at 64 sizes, from 320 by 160 up.
+- That the log's move numbers have room, up to four digits.
 - That messages leave the controls clear, at seven sizes and as the page scrolls.
 - That the whole field guide and its hint show without scrolling, in windows from 1153 by 650 up.
 

@@ -9,7 +9,8 @@ pub view Logbook() {
       if not viewing.is_open { " Close a ring, and the new place will be named here." }
     </p>
   } else {
-    <ol class="log" tabindex="0" aria-label="Ship's log">
+    digits = "{viewing.shown.moves.size}".size
+    <ol class="log" tabindex="0" aria-label="Ship's log" style.--digits={digits}>
       for entry in viewing.shown.log.reversed() {
         <li value={entry.move_number}>
           for i, item in entry.events key i {

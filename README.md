@@ -63,8 +63,8 @@ no moves, such as a deal that has just started, but are saved over it.
 These always hold:
 
 - A cluster is laid only when the player places it, and where they aimed it.
-- Every move is saved, unless the page has said that it can't save and the browser still won't, or it has
-  said that it has caught up with another tab. A tab never erases another's moves.
+- Every move is saved, unless the page has said that it can't save and the browser still wouldn't at the
+  last try, or it has said that it has caught up with another tab. A tab never erases another's moves.
 
 ## Opening on today's deal
 
@@ -90,7 +90,8 @@ The ticket leaves these cases open, and this is how they were decided:
 - The day of play is the date on the player's clock at the time. If the clock is later put back, a
   voyage stays until that date has passed.
 - The tabs share one voyage, so one that was left open follows when another opens on today's deal, unless
-  its own last save failed.
+  its own last save failed. In a browser that has never saved a voyage, each tab has the deal of the day
+  that it opened, until one of them is played.
 
 These always hold:
 
@@ -180,7 +181,7 @@ A save holds only moves, so its names and wonder are always worked out by these 
 ## What's proved
 
 These hold for every map that can be made. Nothing is proved about what the page draws, about saving the
-voyage, or about keeping tabs in step. Those are only tested, and REVIEWS.md has cases where they go wrong.
+voyage, about keeping tabs in step, or about which presses aim and place. Those are only tested.
 
 - **Joining.** Each place is all land or all water, is in one piece by rule 1, and joins nothing
   outside itself. Edges and corners there are those of the rows and columns that you see. Dividing a
@@ -284,7 +285,7 @@ It's all in site/src.
 |-|-|
 | Rules, with no vars or views | grid, cluster, regions, nesting, place, names, atlas, wildlife, news, deck, voyage, records, course, room, replay, link, daily |
 | Geometry | shoreline, scenery |
-| State | game, aim, splash, archive, sailing, viewing, sharing |
+| State | game, aim, double_clicks, splash, archive, sailing, viewing, sharing |
 | Views | app, board, chart, life, animals, hand, status, family, logbook, guide, help, harbor, ending, chart_room, viewer, messages |
 
 It uses Stet's look, icons, dialogs, toasts, notices, tooltips, shortcuts, tree view and undo. It leaves out

@@ -1,5 +1,7 @@
 # Reviews
 
+Bugs 1, 2, 4, 5 and 6 below have since been fixed. Bug 3 and the cases for the owner stand.
+
 ## 8 January 2027, at 395e674
 
 I drove the built page in Chromium, by mouse, touch and keys. "The long voyage" is the pinned one, on the

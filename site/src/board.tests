@@ -1,7 +1,8 @@
 import test_tabs { BrowserTab, css }
 import ./cluster { Pose }
 import ./playing {
-  aim_long_move, close_the_bay, figures, hold, lookout, open_by_touch, open_game, open_long_voyage,
+  aim_long_move, bay_move, saved_voyage, close_the_bay, figures, hold, lookout, open_by_touch,
+  open_game, open_long_voyage,
 }
 import ./voyage { Move }
 
@@ -87,6 +88,34 @@ test "a cluster stops at the rim, and comes back at the first key" {
   expect held_water(tab) == [2, 12]
   tab.press("right")
   expect held_water(tab) == [3, 12]
+}
+
+test "a new voyage hints at the bay, Alt doesn't aim, Escape withdraws and Space places" {
+  tab = open_game()
+  expect lookout(tab) == "Lay land across the gap in the middle island, and its bay becomes a lake."
+  expect tab.texts(css(".logbook p"))
+    == ["Nothing to report yet. Close a ring, and the new place will be named here."]
+  hold(tab, 1, 12, 15)
+  tab.press("alt+up")
+  expect held_water(tab) == [12, 16]
+  tab.press("escape")
+  expect tab.count(css(".held")) == 0
+  tab.press("space")
+  expect figures(tab) == "8 2 40"
+  hold(tab, 1, 12, 15)
+  tab.press("space")
+  expect figures(tab) == "17 3 39" and saved_voyage(tab).moves == [bay_move]
+}
+
+test "a click with Ctrl held places nothing, and a plain one on the same spot does" {
+  tab = open_game()
+  point(tab, 12, 15)
+  tab.key_down("ctrl")
+  click(tab)
+  tab.key_up("ctrl")
+  expect figures(tab) == "8 2 40"
+  click(tab)
+  expect figures(tab) == "17 3 39" and saved_voyage(tab).moves == [bay_move]
 }
 
 test "a double click places one cluster" {

@@ -59,6 +59,20 @@ test "deleting asks first, and takes just that chart" {
   expect saved_charts(tab) == before[..1] + before[2..] and tab.count(css(".kept")) == 29
 }
 
+test "if the browser won't save, a chart isn't deleted, and the page says so" {
+  set_time_limit(120s)
+  tab = open_game()
+  fill_room(tab)
+  before = saved_charts(tab)
+  tab.set_storage_full(true)
+  tab.click("Chart room")
+  press_on_card(tab, 2, "Delete")
+  tab.click("Delete it")
+  expect tab.is_visible("The chart couldn't be deleted, because this browser won't save.")
+  expect tab.texts(css("#space")) == ["30 of 30"]
+  expect before.size == 30 and saved_charts(tab) == before
+}
+
 test "a small map has each place's shore, in its level's color" {
   set_time_limit(120s)
   tab = open_long_voyage(160)

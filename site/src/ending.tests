@@ -2,7 +2,9 @@ import json
 import test_tabs { BrowserTab, css }
 import ./cluster { Pose }
 import ./long_voyage
-import ./playing { close_the_bay, figures, lay, open_game, open_long_voyage, play_long_move }
+import ./playing {
+  close_the_bay, figures, lay, open_game, open_long_voyage, play_long_move, room_listing,
+}
 import ./records { Records }
 import ./voyage { Move, Voyage }
 
@@ -177,4 +179,18 @@ test "a new voyage can be called off, and otherwise clears all but the field gui
   expect tab.is_disabled("Undo")
   tab.reload()
   expect figures(tab) == "8 2 40" and tab.texts(css("#sighted")) == ["4 of 12"]
+}
+
+test "Sail again can be called off, which brings the result back, and otherwise keeps the map" {
+  set_time_limit(120s)
+  tab = open_long_voyage(40)
+  tab.click("Sail again")
+  expect tab.texts(css("dialog h2")) == ["Set sail"]
+  tab.click("Stay here")
+  expect tab.texts(css("#result")) == ["208 wonder Your best is 208."]
+  tab.click("Sail again")
+  tab.click("Random deal")
+  expect tab.count(css("dialog")) == 0 and figures(tab) == "8 2 40"
+  expect room_listing(tab)
+    == ["3 January 2027 | 40 moves, depth 7 | 208 wonder | 208 after move 40"]
 }

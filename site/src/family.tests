@@ -2,7 +2,7 @@ import test_tabs { BoundingBox, BrowserTab, css }
 import ./long_voyage
 import ./wildlife { Species }
 import ./playing {
-  close_the_bay, drain_the_lake, load, open_game, open_long_voyage, play_long_move,
+  close_the_bay, drain_the_lake, load, open_bay, open_game, open_long_voyage, play_long_move,
 }
 
 with test_tabs
@@ -37,6 +37,18 @@ test "picking a place describes it and marks it on the map, until the next move"
   expect tab.attribute(css(".picked"), "d")?.bytes.count(it => it == 'M') == 2
   drain_the_lake(tab)
   expect tab.count(css(".details, .picked")) == 0
+}
+
+test "closing a place's details takes its mark off the map too" {
+  tab = open_bay()
+  pick(tab, "Loch Willowness 2")
+  expect tab.texts(css(".details p")) == [
+    "Loch Willowness is a lake on an island.",
+    "It has 22 squares and 1 lily frog, with room for 3 more.",
+  ]
+  expect tab.count(css(".picked")) == 1 and tab.texts(css(".signpost")) == ["Loch Willowness"]
+  tab.click("Close the details")
+  expect tab.count(css(".details, .picked, .signpost")) == 0
 }
 
 test "a branch that's been closed stays closed as the map changes" {

@@ -1,8 +1,9 @@
 // A failed save is over once the browser will save again, whatever has happened meanwhile.
 import json
-import test_tabs { BrowserTab, css, open_tab }
+import test_tabs { BrowserTab, css, open_tab, wait }
 import ./cluster { Pose }
 import ./grid
+import ./long_voyage { Recording }
 import ./playing {
   ask_for, bay_move, open_bay, play_long_move, caught_up, fail_to_save, figures, lay,
   open_long_voyage, saved_voyage,
@@ -95,4 +96,16 @@ test "two tabs that have both failed to save end up in step" {
   expect first.is_visible(caught_up) and not second.is_visible(caught_up)
   expect saved_voyage(first).moves.size == 5
   expect figures(first) == figures(second) and figures(first).ends_with(" 35")
+}
+
+test "if no save had failed, the message that a tab has caught up goes by itself" {
+  set_time_limit(120s)
+  tab = open_long_voyage(3)
+  long = long_voyage.recording()
+  missed = Recording { ..long, moves: long.moves[..39] }
+  tab.store(:local, "voyage", json.encode(missed), is_heard: false)
+  tab.click("Undo")
+  expect figures(tab) == "209 7 1" and tab.is_visible(caught_up)
+  wait(10s)
+  expect not tab.is_visible(caught_up)
 }

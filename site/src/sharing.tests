@@ -1,4 +1,4 @@
-import test_tabs { BrowserTab, css, open_tab }
+import test_tabs { BrowserTab, css, open_tab, wait }
 import ./long_voyage
 import ./playing {
   all_that_is_saved, ask_for, banner, bay_card, bay_move, cards, figures, fill_room, go_to_move,
@@ -177,4 +177,27 @@ test "a link that's opened over a dialog or another chart shows its own last mov
   tab.click("Chart room")
   press_on_card(tab, 1, "View")
   expect tab.value("Move") == "3" and tab.address() == "/" and not tab.is_visible("Keep")
+}
+
+test "Back leaves a link's chart for the voyage, and Forward views it again" {
+  set_time_limit(120s)
+  tab = open_bay()
+  tab.visit(long_address(39))
+  expect tab.is_visible(banner) and figures(tab) == "209 7 1"
+  tab.back()
+  expect not tab.is_visible(banner) and figures(tab) == "17 3 39"
+  tab.forward()
+  expect tab.is_visible(banner) and figures(tab) == "209 7 1"
+}
+
+test "a damaged link leaves the address, and its message stays until it's dismissed" {
+  set_time_limit(120s)
+  tab = open_bay()
+  before = (shown_map(tab), all_that_is_saved(tab))
+  tab.visit("/#cut")
+  wait(1m)
+  expect tab.is_visible(damaged) and tab.address() == "/"
+  tab.click("OK")
+  expect not tab.is_visible(damaged) and figures(tab) == "17 3 39"
+  expect (shown_map(tab), all_that_is_saved(tab)) == before
 }

@@ -7,6 +7,7 @@ import widgets/tooltips
 import ./aim
 import ./archive
 import ./board { Board }
+import ./calendar
 import ./chart { Chart }
 import ./chart_room { ChartRoom }
 import ./daily
@@ -40,7 +41,7 @@ claim never uses game.resume except [sailing.set_out]
 // Unless the player asks, only today's deal starts, only if the voyage gives way on that day, and
 // never at the cost of the voyage.
 claim before sailing.start_unasked(seed) {
-  game.todays_seed returned seed and daily.gives_way(today: seed) returned true
+  calendar.today returned seed and daily.gives_way(today: seed) returned true
 }
 
 claim before sailing.start(_, may_lose) { not may_lose or dialog.confirm returned true }
@@ -149,8 +150,8 @@ view Page() {
       <Harbor on.close={@is_in_harbor = false}/>
     } else if @is_in_chart_room {
       <ChartRoom on.close={@is_in_chart_room = false}/>
-    } else if game.shows_ending and not viewing.is_open {
-      <Ending on.close={game.dismiss_ending()} on.restart={@is_in_harbor = true}/>
+    } else if game.shows_result and not viewing.is_open {
+      <Ending on.close={game.dismiss_result()} on.restart={@is_in_harbor = true}/>
     }
     <dialog.ConfirmDialog/>
     <Messages/>

@@ -1,28 +1,18 @@
 // The voyage that's being played, and what the browser remembers.
 import json { Json }
 import storage
-import extra/undo
 import widgets/toasts
+import ./calendar
 import ./course { Course }
 import ./records { Records }
-import ./voyage { Move, Voyage }
+import ./session { Saved, Session }
+import ./voyage { Move }
 import ./wildlife
 
-const max_undos = 60
 const voyage_key = "voyage"
 const records_key = "records"
 
-// The map itself is never saved. It's rebuilt by the rules, so no saved text can break them.
-// `fixed_moves` is how many of the first moves have been too far back to undo, and so still are.
-// `played_on` is the day that it was last played, numbered as its seed is. Older saves have none.
-data Saved is Json {
-  seed: Int,
-  moves: List<Move> = [],
-  fixed_moves: Size = 0,
-  played_on: Int? = none,
-}
-
-var first_seed = todays_seed()
+var first_seed = calendar.today()
 
 // Once a slot's save has failed, it hears no other tab, and its `change` fails for good if one has
 // saved. So these are compared with the storage itself, and then saved with `set`.
@@ -35,17 +25,7 @@ fn stored<T: Json + Owned>(name: Str) -> T? { json.try_decode<T>(try Storage.get
 // The voyage that this tab last loaded or managed to save.
 var last_known = @saved.value
 
-// `earned` has the sightings and the score of every move that the session has played or replayed.
-data Session {
-  voyage: Voyage,
-  history: undo.History<Voyage>,
-  fixed_moves: Size = 0,
-  played_on: Int?,
-  earned: Records = Records(),
-}
-
-var session = replay(@saved.value)
-var is_ending_unread = @session.voyage.is_at_finish()
+var session = Session(@saved.value)
 
 pub live current = @session.voyage
 pub live fixed_moves = @session.fixed_moves
@@ -54,62 +34,12 @@ pub live can_undo = @session.history.can_undo()
 pub live can_redo = @session.history.can_redo()
 pub live deepest_seen = @records.value.deepest
 pub live best_score = @records.value.best_score
-pub live shows_ending = @is_ending_unread and @current.is_at_finish()
-
-// Everyone gets the same deal on the same date.
-pub fn todays_seed() -> Int {
-  (Clock.now() + 1m * Window.utc_offset_minutes()).ms().floor_div(24h.ms())
-}
-
-fn Session.advance(edit self, move: Move) -> Bool {
-  if not @voyage.play(move) { return false }
-  @earned.note(@voyage)
-  true
-}
-
-fn Session.play(edit self, move: Move) -> Bool {
-  before = copy @voyage
-  if not @advance(move) { return false }
-  @history.record(before)
-  @fixed_moves = max(@fixed_moves, @voyage.moves.size - max_undos)
-  true
-}
-
-fn Session.step_back(edit self) -> Bool { @history.undo(edit @voyage) }
-fn Session.step_forward(edit self) -> Bool { @history.redo(edit @voyage) }
-
-fn Session.to_saved(self) -> Saved {
-  Saved {
-    seed: @voyage.seed,
-    moves: @voyage.moves,
-    fixed_moves: @fixed_moves,
-    played_on: @played_on,
-  }
-}
-
-fn replay(from: Saved) -> Session {
-  var replayed = Session {
-    voyage: Voyage(from.seed),
-    history: undo.History<Voyage>.new(max_undos),
-    played_on: from.played_on,
-  }
-
-  for i, move in from.moves {
-    // A move that can't be undone needs no copy of the voyage before it.
-    is_fixed = i < from.fixed_moves
-    fits = if is_fixed { replayed.advance(move) } else { replayed.play(move) }
-    if not fits { break }
-    if is_fixed { replayed.fixed_moves = i + 1 }
-  }
-
-  replayed
-}
+pub live shows_result = @session.shows_result()
 
 fn restore() {
   @last_known = @saved.value
-  @session = replay(@saved.value)
+  @session = Session(@saved.value)
   update_records()
-  @is_ending_unread = @current.is_at_finish()
 }
 
 // The records are saved apart from the voyage, so they may have been lost while it was kept.
@@ -150,7 +80,7 @@ pub fn save() -> ignorable Bool {
 
 // Saving alone isn't playing, since that's also how a tab finds out that it's behind.
 fn save_as_played() -> ignorable Bool {
-  @session.played_on = todays_seed()
+  @session.played_on = calendar.today()
   save()
 }
 
@@ -158,7 +88,6 @@ pub fn play(move: Move) {
   if not @session.play(move) or not save_as_played() { return }
   announce_sightings()
   update_records()
-  @is_ending_unread = @current.is_at_finish()
 }
 
 fn announce_sightings() {
@@ -186,13 +115,13 @@ pub fn redo_move() {
 }
 
 pub fn start(seed: Int) {
-  @session = replay(Saved { seed })
+  @session = Session(Saved { seed })
   save_as_played()
 }
 
 // Returns false if the browser won't save it. If it had to be saved, the old voyage then stays.
 pub fn resume(charted: Course, fixed: Size, must_be_saved: Bool) -> Bool {
-  resumed = replay(Saved { seed: charted.seed, moves: charted.unpacked(), fixed_moves: fixed })
+  resumed = Session(Saved { seed: charted.seed, moves: charted.unpacked(), fixed_moves: fixed })
   before = replace(edit @session, resumed)
   is_saved = save_as_played() and not @saved.has_failed
   if must_be_saved and not is_saved {
@@ -202,8 +131,7 @@ pub fn resume(charted: Course, fixed: Size, must_be_saved: Bool) -> Bool {
   }
 
   update_records()
-  @is_ending_unread = @current.is_at_finish()
   is_saved
 }
 
-pub fn dismiss_ending() { @is_ending_unread = false }
+pub fn dismiss_result() { @session.dismiss_result() }

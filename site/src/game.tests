@@ -160,39 +160,6 @@ test "a saved voyage is replayed up to its first impossible move" {
   expect figures(tab) == "8 2 40"
 }
 
-test "newcomers share a deal on one day, and get another the next" {
-  today = open_tab("/", browser: "first").screen()
-  expect open_tab("/", browser: "second").screen() == today
-  wait(24h)
-  expect open_tab("/", browser: "third").screen() != today
-}
-
-// The tests' clock starts just after 09:00 UTC on 1 March 2027, which is day 20,878.
-test "the deal changes at the player's own midnight" {
-  (zone, hours, day) = each(
-    ("Pacific/Honolulu", 0, 20_877),
-    ("Pacific/Honolulu", 1, 20_878),
-    ("Pacific/Kiritimati", 0, 20_878),
-    ("Pacific/Kiritimati", 1, 20_879),
-  )
-  tab = open_blank_tab()
-  tab.set_time_zone(zone)
-  tab.visit("/")
-  wait(1h * hours)
-  tab.click("New voyage")
-  tab.click("Today's deal")
-  expect json.decode<Recording>(tab.stored(:local, "voyage") else "").seed == day
-}
-
-test "a voyage that's under way keeps its deal overnight" {
-  tab = open_tab("/")
-  lay(tab, 1, 11, 11)
-  before = tab.texts(css("[role=treeitem], .hand button, .figures dd"))
-  wait(24h)
-  tab.reload()
-  expect tab.texts(css("[role=treeitem], .hand button, .figures dd")) == before
-}
-
 fn day_of_play(tab: BrowserTab) -> Int? {
   json.decode<Saved>(tab.stored(:local, "voyage") else "").played_on
 }
@@ -231,56 +198,4 @@ test "opening, viewing, a key that does nothing and not going on leave the day o
   ask_for(tab, "Today's deal")
   tab.click("Don't go on")
   expect day_of_play(tab) == if is_old_save { none } else { some(20_878) }
-}
-
-type Run = Int where 1 <= it <= 70
-type Step = play(Run) | refused | undo(Run) | redo(Run) | reload
-type Steps = List<Step> where it.size <= 8
-
-fn compare_with_a_plain_list(steps: [Step]) {
-  var real = replay(Saved { seed: 0 }), tried = 0
-  var versions: List<Voyage> = [Voyage(0)], at = 0
-  for step in steps {
-    match step {
-      :play(count) => for _ in 0..count {
-        move = versions[at].move_toward(tried * 37 % 529, tried % 3, Pose { turns: tried % 4 })
-        tried += 1
-        var next = copy versions[at]
-        expect next.play(move) and real.play(move)
-        versions.truncate(at + 1)
-        versions.push(next)
-        if versions.size > 61 { _ = versions.remove(0) }
-        at = versions.size - 1
-      }
-      :refused => expect not real.play(Move { slot: 0, pose: Pose {}, column: 0, row: 5 })
-      :undo(count) => for _ in 0..count {
-        expect real.step_back() == (at > 0)
-        at = max(0, at - 1)
-      }
-      :redo(count) => for _ in 0..count {
-        expect real.step_forward() == (at < versions.size - 1)
-        at = min(versions.size - 1, at + 1)
-      }
-      :reload => {
-        real = replay(json.decode<Saved>(json.encode(real.to_saved())))
-        versions.truncate(at + 1)
-      }
-    }
-
-    expect real.voyage == versions[at]
-  }
-
-  while real.step_back() {}
-  expect real.voyage == versions[0]
-}
-
-test "undo, redo and reloading agree with a plain list of voyages" (steps: Steps) {
-  set_time_limit(120s)
-
-  // It starts just short of the limit, so that a few more moves go past it.
-  compare_with_a_plain_list([Step.play(58)] + steps)
-}
-
-test "moves that were too far back to undo stay so, however often the voyage is reloaded" {
-  compare_with_a_plain_list([:play(65), :undo(30), :reload, :play(1), :reload, :undo(70), :reload])
 }

@@ -1,6 +1,7 @@
 // The dialog that starts a new voyage.
 import widgets/dialog
 import ./archive
+import ./calendar
 import ./course { Course }
 import ./game
 import ./sailing
@@ -32,9 +33,7 @@ pub view Harbor(on.close) {
       <div class="row">
         <button on.click={on.close()}>"Stay here"</button>
         <button on.click={await set_sail(Random.below(1_000_000_000))}>"Random deal"</button>
-        <button class="primary" on.click={await set_sail(game.todays_seed())}>
-          "Today's deal"
-        </button>
+        <button class="primary" on.click={await set_sail(calendar.today())}>"Today's deal"</button>
       </div>
     </div>
   </dialog.Dialog>

@@ -3,6 +3,7 @@ import widgets/dialog
 import widgets/toasts
 import ./aim
 import ./archive { Refusal }
+import ./calendar
 import ./course { Course }
 import ./daily
 import ./deck
@@ -34,7 +35,7 @@ pub fn set_out(heading: Heading) -> Bool {
 task begin_the_day {
   // Viewing someone else's chart never changes the voyage.
   if viewing.is_open { return }
-  today = game.todays_seed()
+  today = calendar.today()
   if daily.gives_way(game.current, game.played_on, today) { start_unasked(today) }
 }
 

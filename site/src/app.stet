@@ -22,6 +22,7 @@ import ./help { Help }
 import ./logbook { Logbook }
 import ./messages { Messages }
 import ./sailing
+import ./saving
 import ./status { Deal, Figures, Lookout }
 import ./viewer { Banner, Census, Exits, Stepper }
 import ./viewing
@@ -37,6 +38,7 @@ claim before sailing.attempt(_, may_lose) { not may_lose or dialog.confirm retur
 claim before game.start(_) { sailing.keep_voyage returned _ }
 claim never uses game.start except [sailing.set_out, sailing.start_unasked]
 claim never uses game.resume except [sailing.set_out]
+claim never uses game.take_up except [saving.load]
 
 // Unless the player asks, only today's deal starts, only if the voyage gives way on that day, and
 // never at the cost of the voyage.

@@ -5,6 +5,7 @@ import ./course { Course }
 import ./deck
 import ./game
 import ./news
+import ./record_book
 import ./sharing
 import ./wildlife
 
@@ -39,7 +40,7 @@ pub view Ending(on.close, on.restart) {
         }
       </ul>
       <p id="result">
-        <strong>"{@score} wonder"</strong>" Your best is {game.best_score.with_commas()}."
+        <strong>"{@score} wonder"</strong>" Your best is {record_book.best_score.with_commas()}."
       </p>
       <div class="row">
         <button on.click={copy_result()}>"Copy result"</button>

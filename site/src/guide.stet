@@ -4,13 +4,15 @@ import ./animals { Portrait }
 import ./game
 import ./nesting { Depth }
 import ./news
+import ./record_book
 import ./wildlife { Species }
 
 pub view FieldGuide() {
   var opened: Species? = none
 
   <h2>
-    "Field guide " <small id="sighted">"{game.deepest_seen + 1} of {Species.all.size}"</small>
+    "Field guide "
+    <small id="sighted">"{record_book.deepest_seen + 1} of {Species.all.size}"</small>
   </h2>
   <div class="species">
     for species in Species.all {
@@ -25,7 +27,7 @@ pub view FieldGuide() {
       </button>
     }
   </div>
-  if Depth.of(game.deepest_seen + 1) is some(depth) {
+  if Depth.of(record_book.deepest_seen + 1) is some(depth) {
     <p class="rumor">
       "Something stranger lives {if depth % 2 == 0 { "in" } else { "on" }} {news.pedigree(depth)}."
     </p>
@@ -46,7 +48,7 @@ view Entry(species: Species, on.close) {
 }
 
 // There's no reaching one depth without all of those that lead to it.
-fn is_seen(species: Species) -> Bool { species.depth() <= game.deepest_seen }
+fn is_seen(species: Species) -> Bool { species.depth() <= record_book.deepest_seen }
 
 fn title(species: Species) -> Text {
   if is_seen(species) { "The {species.label}" } else { "Not yet sighted" }

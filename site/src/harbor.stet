@@ -4,6 +4,7 @@ import ./archive
 import ./calendar
 import ./course { Course }
 import ./game
+import ./record_book
 import ./sailing
 
 pub view Harbor(on.close) {
@@ -20,8 +21,8 @@ pub view Harbor(on.close) {
       <p>
         "Everyone who plays today's deal gets the same clusters, so you can compare with a friend."
       </p>
-      if game.best_score > 0 {
-        <p>"Your best voyage found {game.best_score.with_commas()} wonder."</p>
+      if record_book.best_score > 0 {
+        <p>"Your best voyage found {record_book.best_score.with_commas()} wonder."</p>
       }
       if not game.current.moves.is_empty() {
         if archive.shelved.has_space_for(Course(game.current)) {

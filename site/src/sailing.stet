@@ -43,7 +43,7 @@ fn start_unasked(today: Int) {
   claim never uses dialog.confirm
 
   // A tab that has fallen behind catches up instead.
-  if not game.save() { return }
+  if game.sync() is :caught_up { return }
   start(today, may_lose: false) catch refusal {
     toasts.show("Today's deal wasn't started. {refusal.reason}", kind: :warning, duration: 10s)
     return
@@ -67,7 +67,7 @@ fn agrees_to_lose(refusal: Refusal) -> Bool {
 // If this returns a refusal, nothing has changed.
 fn attempt(heading: Heading, may_lose: Bool) -> Refusal? {
   // A tab that has fallen behind catches up instead.
-  if not game.save() { return none }
+  if game.sync() is :caught_up { return none }
   match heading {
     :deal(seed) => start(seed, may_lose)
     :resumed(wanted) => resume(wanted, may_lose)

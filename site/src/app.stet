@@ -28,16 +28,21 @@ import ./viewer { Banner, Census, Exits, Stepper }
 import ./viewing
 import ./voyage { Slot }
 
+// These claims cover every handler and task on the page. Most of them guard sailing.stet.
+
 // A chart leaves the room only if the player agrees to lose it, or it's been saved as the voyage.
 claim before archive.remove(gone) {
-  dialog.confirm returned true or game.resume(charted: gone) returned true
+  dialog.confirm returned true
+    or game.resume(charted: gone) returned true
+    or game.resume_if_saved(charted: gone) returned true
 }
 
-// A voyage is replaced only by way of the question that guards it.
-claim before sailing.attempt(_, may_lose) { not may_lose or dialog.confirm returned true }
+// A voyage is replaced only by way of the question that guards it, or by another tab's save.
+claim before sailing.attempt(_, consent) { consent is :withheld or dialog.confirm returned true }
 claim before game.start(_) { sailing.keep_voyage returned _ }
 claim never uses game.start except [sailing.set_out, sailing.start_unasked]
-claim never uses game.resume except [sailing.set_out]
+claim never uses game.resume except [sailing.set_out, sailing.start_unasked]
+claim never uses game.resume_if_saved except [sailing.set_out, sailing.start_unasked]
 claim never uses game.take_up except [saving.load]
 
 // Unless the player asks, only today's deal starts, only if the voyage gives way on that day, and
@@ -46,7 +51,7 @@ claim before sailing.start_unasked(seed) {
   calendar.today returned seed and daily.gives_way(today: seed) returned true
 }
 
-claim before sailing.start(_, may_lose) { not may_lose or dialog.confirm returned true }
+claim before sailing.start(_, consent) { consent is :withheld or dialog.confirm returned true }
 
 type Action = choose(Slot) | turn | flip | undo | redo | back | forward | first | last
 

@@ -64,17 +64,27 @@ pub fn start(seed: Int) {
   sync_as_played()
 }
 
-// Returns false if the browser won't save it. If it had to be saved, the old voyage then stays.
-pub fn resume(charted: Course, fixed: Size, must_be_saved: Bool) -> Bool {
-  resumed = Session(Saved { seed: charted.seed, moves: charted.unpacked(), fixed_moves: fixed })
-  before = replace(edit @session, resumed)
+// Returns false if the browser won't save it, though it's then the voyage all the same.
+pub fn resume(charted: Course, fixed: Size) -> Bool {
+  @session = session_of(charted, fixed)
   is_saved = sync_as_played() is :saved
-  if must_be_saved and not is_saved {
-    @session = before
-    sync()
-    return false
-  }
-
   update_records()
   is_saved
+}
+
+// Returns false if the browser won't save it, and then the old voyage stays, with its redo.
+pub fn resume_if_saved(charted: Course, fixed: Size) -> Bool {
+  before = replace(edit @session, session_of(charted, fixed))
+  if sync_as_played() is :saved {
+    update_records()
+    return true
+  }
+
+  @session = before
+  sync()
+  false
+}
+
+fn session_of(charted: Course, fixed: Size) -> Session {
+  Session(Saved { seed: charted.seed, moves: charted.unpacked(), fixed_moves: fixed })
 }

@@ -1,4 +1,8 @@
 // Replaces the voyage, once the old one has been kept or the player has agreed to lose it.
+//
+// No map is lost, because `keep_voyage` comes before the voyage is replaced, and fails unless the
+// voyage is safe or there's consent. Only `set_out` gives consent, and only after a yes. The claims
+// that hold the whole page to this are at the top of app.stet, where such claims have to be.
 import widgets/dialog
 import widgets/toasts
 import ./aim
@@ -14,17 +18,31 @@ import ./voyage { Voyage }
 
 pub type Heading = deal(seed: Int) | resumed(Course)
 
+// Whether the player has agreed to lose the voyage, if it can't be kept.
+pub type Consent = withheld | given
+
+// What became of the voyage that was replaced.
+type Fate = nothing_to_keep | kept | given_up
+
+type Outcome =
+  | sailed(Fate)
+  | caught_up         // This tab had missed some moves, and has taken those up instead.
+  | chart_gone        // Another tab has taken the chart out of the room.
+  | refused(Refusal)  // The voyage would have been lost, so nothing has changed.
+
 // Returns false if the player chooses to stay.
 pub fn set_out(heading: Heading) -> Bool {
-  // They agree to lose just the voyage that they were asked about. Another tab may change it
-  // meanwhile.
-  var forfeit: Course? = none
-  loop {
-    refusal = attempt(heading, may_lose: forfeit == Course(game.current)) else break
-    forfeit = Course(game.current)
+  var outcome = attempt(heading, :withheld)
+  while outcome is :refused(refusal) {
+    asked_about = Course(game.current)
     if not await agrees_to_lose(refusal) { return false }
+
+    // They agree to lose just the voyage that they were asked about. Another tab may have changed
+    // it meanwhile.
+    outcome = attempt(heading, if Course(game.current) == asked_about { :given } else { :withheld })
   }
 
+  announce(outcome)
   aim.reset()
   viewing.close()
   true
@@ -41,15 +59,79 @@ task begin_the_day {
 
 fn start_unasked(today: Int) {
   claim never uses dialog.confirm
+  claim game.resume never called and game.resume_if_saved never called
 
-  // A tab that has fallen behind catches up instead.
-  if game.sync() is :caught_up { return }
-  start(today, may_lose: false) catch refusal {
-    toasts.show("Today's deal wasn't started. {refusal.reason}", kind: :warning, duration: 10s)
-    return
+  outcome = attempt(:deal(today), :withheld)
+  announce(outcome)
+  match outcome {
+    :sailed(_) => toasts.show("Here's today's deal.")
+    :refused(refusal) =>
+      toasts.show("Today's deal wasn't started. {refusal.reason}", kind: :warning, duration: 10s)
+    :caught_up | :chart_gone => {}
+  }
+}
+
+fn attempt(heading: Heading, consent: Consent) -> Outcome {
+  // The voyage that's kept or given up has to be the one that all of the tabs share.
+  if game.sync() is :caught_up { return :caught_up }
+  match heading {
+    :deal(seed) => start(seed, consent)
+    :resumed(wanted) => resume(wanted, consent)
+  } catch refusal {
+    :refused(refusal)
+  }
+}
+
+fn start(seed: Int, consent: Consent) -> Outcome {
+  fate = keep_voyage(game.current, :deal(seed), consent)
+  game.start(seed)
+  :sailed(fate)
+}
+
+// The chart stays in the room until it's been saved as the voyage, so that both are always saved
+// somewhere. If that save is refused, the room goes back to how it was, without the old voyage.
+fn resume(wanted: Course, consent: Consent) -> Outcome {
+  archive.refresh()
+  before = copy archive.shelved
+  some(:own(fixed_moves)) = before.find(wanted)?.source else return :chart_gone
+  fate = if wanted == Course(game.current) {
+    Fate.nothing_to_keep
+  } else {
+    keep_voyage(game.current, :resumed(wanted), consent)
   }
 
-  if game.current.seed == today { toasts.show("Here's today's deal.") }
+  if fate is :kept and consent is :withheld {
+    if not game.resume_if_saved(wanted, fixed_moves) {
+      archive.go_back_to(before)
+      fail Refusal.unsaved
+    }
+  } else if not game.resume(wanted, fixed_moves) {
+    archive.go_back_to(before)
+    return :sailed(if fate is :kept { :given_up } else { fate })
+  }
+
+  _ = archive.remove(wanted)
+  :sailed(fate)
+}
+
+// Fails if the voyage can't be kept and there's no consent to lose it.
+fn keep_voyage(played: Voyage, heading: Heading, consent: Consent) -> Fate {
+  claim if succeeds {
+    match result {
+      :nothing_to_keep => played.moves.is_empty()
+      :kept => archive.save returned true
+      :given_up => consent is :given
+    }
+  }
+
+  if played.moves.is_empty() { return :nothing_to_keep }
+  chart = KeptChart(played, :own(game.fixed_moves))
+  archive.keep(chart, is_swap: heading is :resumed(_)) catch refusal {
+    if consent is :given { return :given_up }
+    fail refusal
+  }
+
+  :kept
 }
 
 // This names the voyage, since the map that's showing may be a chart.
@@ -64,62 +146,11 @@ fn agrees_to_lose(refusal: Refusal) -> Bool {
   )
 }
 
-// If this returns a refusal, nothing has changed.
-fn attempt(heading: Heading, may_lose: Bool) -> Refusal? {
-  // A tab that has fallen behind catches up instead.
-  if game.sync() is :caught_up { return none }
-  match heading {
-    :deal(seed) => start(seed, may_lose)
-    :resumed(wanted) => resume(wanted, may_lose)
-  } catch refusal {
-    return refusal
+// Catching up has its own message, and the caller deals with a refusal.
+fn announce(outcome: Outcome) {
+  match outcome {
+    :sailed(:kept) => toasts.show("Your last map is kept in the chart room.", kind: :success)
+    :chart_gone => toasts.show("That chart is no longer in the chart room.")
+    :sailed(_) | :caught_up | :refused(_) => {}
   }
-
-  none
-}
-
-fn start(seed: Int, may_lose: Bool) {
-  is_kept = keep_voyage(game.current, may_lose)
-  game.start(seed)
-  if is_kept { announce_keeping() }
-}
-
-// The chart stays in the room until it's been saved as the voyage, so that both are always saved
-// somewhere.
-fn resume(wanted: Course, may_lose: Bool) {
-  archive.refresh()
-  before = copy archive.shelved
-  some(:own(fixed_moves)) = before.find(wanted)?.source else {
-    toasts.show("That chart is no longer in the chart room.")
-    return
-  }
-
-  is_kept = wanted != Course(game.current) and keep_voyage(game.current, may_lose, is_swap: true)
-  must_be_saved = is_kept and not may_lose
-  if game.resume(wanted, fixed_moves, must_be_saved) {
-    _ = archive.remove(wanted)
-    if is_kept { announce_keeping() }
-  } else {
-    archive.go_back_to(before)
-    if must_be_saved { fail Refusal.unsaved }
-  }
-}
-
-// Returns false if there's nothing to keep, or if it can't be kept and may be lost.
-fn keep_voyage(played: Voyage, may_lose: Bool, is_swap: Bool = false) -> Bool {
-  claim if succeeds {
-    played.moves.is_empty() or may_lose or archive.save returned true
-  }
-
-  if played.moves.is_empty() { return false }
-  archive.keep(KeptChart(played, :own(game.fixed_moves)), is_swap) catch refusal {
-    if may_lose { return false }
-    fail refusal
-  }
-
-  true
-}
-
-fn announce_keeping() {
-  toasts.show("Your last map is kept in the chart room.", kind: :success)
 }

@@ -1,10 +1,7 @@
 import test_tabs { css, open_blank_tab }
-import ./course { Course }
-import ./link
-import ./long_voyage
-import ./playing {
-  ask_for, close_the_bay, expect_controls_clear, hold, lay, load, open_game, open_long_voyage,
-}
+import ./helpers/boxes { expect_controls_clear, expect_in_window }
+import ./helpers/playing { ask_for, close_the_bay, hold, lay }
+import ./helpers/voyages { load, long_address, open_game, open_long_voyage }
 
 with test_tabs
 
@@ -45,9 +42,7 @@ test "the map and the hand are on the screen together, from a phone to a desktop
   close_the_bay(tab)
   hold(tab, 2, 11, 9)
   expect not tab.overflows_horizontally(css("html"))
-  for box in tab.bounding_boxes(css("#board, .lookout, .helm")) {
-    expect box.y >= 0.0 and box.y + box.height <= F64(height)
-  }
+  expect_in_window(tab, "#board, .lookout, .helm", width, height)
 }
 
 test "messages leave the top buttons, the hand and Place clear, however far the page is scrolled" {
@@ -74,7 +69,7 @@ test "however many messages pile up on a phone, they stop short of Place" {
   (width, height) = each((360, 640), (844, 390))
   tab = open_blank_tab()
   tab.resize(width, height)
-  tab.visit("/#{link.encode(Course(long_voyage.after(3))) else ""}")
+  tab.visit(long_address(3))
   tab.set_storage_full(true)
   for _ in 0..12 { tab.press_in("Keep", "enter") }
   tab.click("Back to my voyage")

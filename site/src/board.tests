@@ -1,10 +1,9 @@
 import test_tabs { BrowserTab, css }
-import ./cluster { Pose }
-import ./playing {
-  aim_long_move, bay_move, saved_voyage, close_the_bay, figures, hold, lookout, open_by_touch,
-  open_game, open_long_voyage,
-}
 import ./voyage { Move }
+import ./helpers/playing { aim_long_move, click, close_the_bay, hold }
+import ./helpers/reading { figures, lookout }
+import ./helpers/saves { saved_voyage }
+import ./helpers/voyages { bay_move, open_by_touch, open_game, open_long_voyage }
 
 with test_tabs
 
@@ -14,11 +13,6 @@ fn pixels(tab: BrowserTab, squares: Int) -> F64 {
 
 fn point(tab: BrowserTab, column: Int, row: Int) {
   tab.point_at(css("#board"), pixels(tab, column), pixels(tab, row))
-}
-
-fn click(tab: BrowserTab) {
-  tab.pointer_down()
-  tab.pointer_up()
 }
 
 // Where the mesa's one square of water is drawn.
@@ -63,8 +57,7 @@ test "a channel at depth 11 costs just what was foretold" {
 }
 
 test "a move that only crowds an animal out says so" {
-  mesa = Move { slot: 0, pose: Pose {}, column: 11, row: 14 }
-  tab = open_game([mesa] + List.filled(3, Move { ..mesa, column: 17, row: 17 }))
+  tab = open_game([bay_move] + List.filled(3, Move { ..bay_move, column: 17, row: 17 }))
   hold(tab, 3, 18, 3)
   expect tab.texts(css("#gain")) == ["−1"]
   expect lookout(tab) == "No ring closes, and 1 animal loses its home."

@@ -1,7 +1,6 @@
-import json
 import test_tabs { css, open_blank_tab, open_tab, wait }
-import ./long_voyage { Recording }
-import ./playing { lay }
+import ./helpers/playing { ask_for, lay }
+import ./helpers/saves { saved_voyage }
 
 with test_tabs
 
@@ -24,9 +23,8 @@ test "the deal changes at the player's own midnight" {
   tab.set_time_zone(zone)
   tab.visit("/")
   wait(1h * hours)
-  tab.click("New voyage")
-  tab.click("Today's deal")
-  expect json.decode<Recording>(tab.stored(:local, "voyage") else "").seed == day
+  ask_for(tab, "Today's deal")
+  expect saved_voyage(tab).seed == day
 }
 
 test "a voyage that's under way keeps its deal overnight" {

@@ -1,6 +1,7 @@
 import test_tabs { BrowserTab, css, wait }
-import ./playing { close_the_bay, drain_the_lake, open_game, open_long_voyage }
 import ./wildlife { Species }
+import ./helpers/playing { close_the_bay, drain_the_lake }
+import ./helpers/voyages { open_game, open_long_voyage }
 
 with test_tabs
 

@@ -1,11 +1,13 @@
 import test_tabs { css, open_tab }
 import ./cluster { Pose }
 import ./long_voyage
-import ./playing {
-  ask_for, bay_card, cards, close_the_bay, figures, fill_room, long_card, open_bay, open_game,
-  open_long_voyage, press_on_card, room_listing, saved_charts,
-}
 import ./room { Room }
+import ./helpers/boxes { is_within_width }
+import ./helpers/charts { bay_card, cards, long_card, press_on_card, room_listing }
+import ./helpers/playing { ask_for, close_the_bay }
+import ./helpers/reading { figures }
+import ./helpers/saves { fill_room, saved_charts }
+import ./helpers/voyages { open_bay, open_game, open_long_voyage }
 
 with test_tabs
 
@@ -107,7 +109,6 @@ test "a room of 30 long charts fits a laptop and a phone" {
   for (width, height) in [(1366, 650), (390, 844), (320, 700)] {
     tab.resize(width, height)
     expect not tab.overflows_horizontally(css("html, .room, .kept"))
-    box = tab.bounding_box(css(".room"))
-    expect box.x >= 0.0 and box.x + box.width <= F64(width)
+    expect is_within_width(tab.bounding_box(css(".room")), width)
   }
 }

@@ -1,20 +1,20 @@
-import clock { FakeClock }
 import test_tabs { BrowserTab, css, open_blank_tab, open_tab, wait }
 import ./course { Course }
-import ./link
 import ./long_voyage
-import ./playing {
-  all_that_is_saved, ask_for, banner, expect_controls_clear, fail_to_save, figures, fill_room, lay,
-  load, open_long_voyage, play_long_move, resume_chart, room_listing, saved_charts, shown_map,
+import ./helpers/boxes { expect_controls_clear }
+import ./helpers/charts { finished_card, resume_chart, room_listing }
+import ./helpers/playing { ask_for, lay, play_long_move }
+import ./helpers/reading { banner, figures, not_kept, room_is_full, shown_map }
+import ./helpers/saves { all_that_is_saved, fail_to_save, fill_room, saved_charts }
+import ./helpers/voyages {
+  address_of, bay_move, load, long_address, long_voyage_clock, open_long_voyage,
 }
 
 with test_tabs
 
-// It's 09:00 UTC on 3 January 2027, the day of the long voyage's deal.
-with Clock = FakeClock { ms: 1_798_966_800_000 }
+with Clock = long_voyage_clock()
 
 const greeting = "Here's today's deal."
-const finished_card = "3 January 2027 | 40 moves, depth 7 | 208 wonder | 208 after move 40"
 
 // The last of these moves is played on the page, and the rest are loaded.
 fn play_long_voyage(move_count: Size) -> BrowserTab {
@@ -99,10 +99,10 @@ test "a voyage with no moves gives way, and so does one that started by itself" 
 
 test "a deal that isn't named by a date stays, with no moves or with 40" {
   set_time_limit(120s)
-  tab = open_tab("/#{link.encode(Course { seed: 123_456_789, moves: [] }) else ""}")
+  tab = open_tab(address_of(Course { seed: 123_456_789, moves: [] }))
   tab.click("Sail this deal")
   if each(false, true) {
-    load(tab, List.filled(39, playing.bay_move), seed: 123_456_789)
+    load(tab, List.filled(39, bay_move), seed: 123_456_789)
     lay(tab, 1, 11, 11)
     expect tab.is_visible("Voyage complete")
   }
@@ -178,12 +178,7 @@ test "a finished voyage that can't be kept stays, and the page says why without 
   if is_full { fill_room(tab) } else { tab.set_storage_full(true) }
   before = all_that_is_saved(tab)
   come_back(tab, 1)
-  reason = if is_full {
-    "The chart room is full."
-  } else {
-    "The map couldn't be kept, because this browser won't save it."
-  }
-
+  reason = if is_full { room_is_full } else { not_kept }
   expect tab.texts(css(".toast")).size == 1
     and tab.is_visible("Today's deal wasn't started. {reason}")
   expect tab.is_visible("Voyage complete") and tab.count(css("dialog")) == 1
@@ -209,7 +204,7 @@ test "opening a link leaves the voyage alone until the page is opened without on
   before = all_that_is_saved(tab)
   tab.close()
   wait(24h)
-  viewer = open_tab("/#{link.encode(Course(long_voyage.after(3))) else ""}")
+  viewer = open_tab(long_address(3))
   expect viewer.is_visible(banner) and not viewer.is_visible(greeting)
   viewer.click("Back to my voyage")
   expect figures(viewer) == "208 7 ∞" and all_that_is_saved(viewer) == before

@@ -1,20 +1,14 @@
 // A double click on a button that closes a dialog does just what one click does.
-import clock { FakeClock }
 import test_tabs { BrowserTab, css, wait }
-import ./playing {
-  all_that_is_saved, ask_for, fill_room, open_bay, figures, lay, open_long_voyage, saved_voyage,
-}
 import ./wildlife
+import ./helpers/playing { ask_for, click, lay }
+import ./helpers/reading { figures }
+import ./helpers/saves { all_that_is_saved, fill_room, saved_voyage }
+import ./helpers/voyages { long_voyage_clock, open_bay, open_long_voyage }
 
 with test_tabs
 
-// It's 09:00 UTC on 3 January 2027, the day of the long voyage's deal.
-with Clock = FakeClock { ms: 1_798_966_800_000 }
-
-fn click(tab: BrowserTab) {
-  tab.pointer_down()
-  tab.pointer_up()
-}
+with Clock = long_voyage_clock()
 
 fn click_twice(tab: BrowserTab, button: Str, gap: Duration = 60ms) {
   tab.hover(button)

@@ -2,11 +2,12 @@ import json
 import test_tabs { BrowserTab, css }
 import ./cluster { Pose }
 import ./long_voyage
-import ./playing {
-  close_the_bay, figures, lay, open_game, open_long_voyage, play_long_move, room_listing,
-}
 import ./records { Records }
 import ./voyage { Move, Voyage }
+import ./helpers/charts { finished_card, room_listing }
+import ./helpers/playing { close_the_bay, lay, play_long_move }
+import ./helpers/reading { figures }
+import ./helpers/voyages { open_game, open_long_voyage }
 
 with test_tabs
 
@@ -191,6 +192,5 @@ test "Sail again can be called off, which brings the result back, and otherwise 
   tab.click("Sail again")
   tab.click("Random deal")
   expect tab.count(css("dialog")) == 0 and figures(tab) == "8 2 40"
-  expect room_listing(tab)
-    == ["3 January 2027 | 40 moves, depth 7 | 208 wonder | 208 after move 40"]
+  expect room_listing(tab) == [finished_card]
 }

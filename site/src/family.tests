@@ -1,9 +1,8 @@
 import test_tabs { BoundingBox, BrowserTab, css }
 import ./long_voyage
 import ./wildlife { Species }
-import ./playing {
-  close_the_bay, drain_the_lake, load, open_bay, open_game, open_long_voyage, play_long_move,
-}
+import ./helpers/playing { close_the_bay, drain_the_lake, play_long_move }
+import ./helpers/voyages { load, open_bay, open_game, open_long_voyage }
 
 with test_tabs
 

@@ -1,12 +1,11 @@
 import json
-import test_tabs { BrowserTab, css, open_blank_tab, open_tab, wait }
-import ./cluster { Pose }
+import test_tabs { BrowserTab, css, open_tab, wait }
 import ./long_voyage { Recording }
-import ./playing {
-  caught_up, fail_to_save, saved_voyage, shown_map, ask_for, bay_move, close_the_bay,
-  drain_the_lake, figures, fill_room, lay, load, open_bay, open_game, open_long_voyage,
-  play_long_move, press_on_card, resume_chart,
-}
+import ./helpers/charts { press_on_card, resume_chart }
+import ./helpers/playing { ask_for, close_the_bay, drain_the_lake, lay, play_long_move }
+import ./helpers/reading { caught_up, figures, shown_map }
+import ./helpers/saves { fail_to_save, fill_room, save_unheard, saved_voyage }
+import ./helpers/voyages { bay_move, load, open_bay, open_game, open_long_voyage }
 
 with test_tabs
 
@@ -47,10 +46,9 @@ test "just the last 60 moves can be undone, even after a reload" {
 test "turned and flipped moves are saved as they were played" {
   tab = open_long_voyage(0)
   for number in 1..=3 { play_long_move(tab, number) }
-  recorded = long_voyage.recording()
-  expect recorded.moves[..3].any(move => move.pose.is_flipped and move.pose.turns % 2 == 1)
-  expect json.decode<Recording>(tab.stored(:local, "voyage") else "")
-    == Recording { seed: recorded.seed, moves: recorded.moves[..3] }
+  recorded = long_voyage.recording_to(3)
+  expect recorded.moves.any(move => move.pose.is_flipped and move.pose.turns % 2 == 1)
+  expect saved_voyage(tab) == recorded
 }
 
 test "two tabs take turns at one voyage" {
@@ -65,7 +63,7 @@ test "two tabs take turns at one voyage" {
 
 test "Undo in a tab that has fallen behind doesn't erase the moves that it missed" {
   tab = open_long_voyage(3)
-  tab.store(:local, "voyage", json.encode(long_voyage.recording()), is_heard: false)
+  save_unheard(tab, long_voyage.recording())
   tab.click("Undo")
   tab.reload()
   expect figures(tab) == "203 7 ∞"
@@ -116,26 +114,19 @@ test "whatever a tab does after missing some moves, it keeps them and catches up
   tab.click("Undo")
 
   // What it missed is more of the same voyage, or a shorter one from another deal.
-  long = long_voyage.recording()
   (missed, shown) = each(
-    (Recording { ..long, moves: long.moves[..39] }, "209 7 1"),
-    (
-      Recording { seed: 0, moves: [Move { slot: 0, pose: Pose {}, column: 11, row: 14 }] },
-      "17 3 39",
-    ),
+    (long_voyage.recording_to(39), "209 7 1"),
+    (Recording { seed: 0, moves: [bay_move] }, "17 3 39"),
   )
-  tab.store(:local, "voyage", json.encode(missed), is_heard: false)
+  save_unheard(tab, missed)
   match deed {
     :lay => lay(tab, 1, 11, 11)
     :undo => tab.click("Undo")
     :redo => tab.click("Redo")
-    :sail => {
-      tab.click("New voyage")
-      tab.click("Random deal")
-    }
+    :sail => ask_for(tab, "Random deal")
   }
 
-  expect json.decode<Recording>(tab.stored(:local, "voyage") else "") == missed
+  expect saved_voyage(tab) == missed
   expect figures(tab) == shown
   expect tab.is_visible(caught_up)
 }
@@ -153,8 +144,7 @@ test "a voyage that couldn't be saved, or whose save was removed, is saved with 
 }
 
 test "a saved voyage is replayed up to its first impossible move" {
-  mesa = Move { slot: 0, pose: Pose {}, column: 11, row: 14 }
-  tab = open_game([mesa, Move { ..mesa, column: 0 }, mesa])
+  tab = open_game([bay_move, Move { ..bay_move, column: 0 }, bay_move])
   expect figures(tab) == "17 3 39"
   tab.store(:local, "voyage", "not a voyage")
   tab.reload()

@@ -1,5 +1,7 @@
 import test_tabs { BrowserTab, css, wait }
-import ./playing { close_the_bay, drain_the_lake, open_game, open_long_voyage, play_long_move }
+import ./helpers/boxes { expect_in_window }
+import ./helpers/playing { close_the_bay, drain_the_lake, play_long_move }
+import ./helpers/voyages { open_game, open_long_voyage }
 
 with test_tabs
 
@@ -72,8 +74,8 @@ fn sight(tab: BrowserTab, deepest: Int) {
 // The twelve tiles and the hint are inside the panel and on the screen, and none covers another.
 fn expect_whole_guide(tab: BrowserTab, width: Int, height: Int) {
   tab.resize(width, height)
+  expect_in_window(tab, ".guide", width, height)
   panel = tab.bounding_box(css(".guide"))
-  expect panel.y >= 0.0 and panel.y + panel.height <= F64(height)
   boxes = tab.bounding_boxes(css(".species .portrait, .rumor"))
   expect boxes.size == 13
   expect boxes[..12].all(tile => tile.width >= 40.0 and tile.height >= 40.0)

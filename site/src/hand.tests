@@ -1,5 +1,6 @@
 import test_tabs { BrowserTab, css }
-import ./playing { lay, open_game }
+import ./helpers/playing { lay }
+import ./helpers/voyages { open_game }
 
 with test_tabs
 

@@ -1,8 +1,10 @@
 import test_tabs { BrowserTab, css }
 import ./cluster { Pose }
-import ./playing { close_the_bay, drain_the_lake, go_to_move, open_game, press_on_card }
 import ./room { KeptChart, Room }
 import ./voyage { Move, Voyage }
+import ./helpers/charts { go_to_move, press_on_card }
+import ./helpers/playing { close_the_bay, drain_the_lake }
+import ./helpers/voyages { open_game }
 
 test "the log tells of each turn, with the latest first" with test_tabs {
   tab = open_game()

@@ -20,6 +20,11 @@ pub fn recording() -> Recording {
   json.try_decode<Recording>(saved_text.utf8_lossy()) else panic("the long voyage can't be read")
 }
 
+pub fn recording_to(move_count: Size) -> Recording {
+  whole = recording()
+  Recording { ..whole, moves: whole.moves[..move_count] }
+}
+
 pub fn after(move_count: Size) -> Voyage {
   saved = recording()
   var game = Voyage(saved.seed)

@@ -1,16 +1,14 @@
-import json
 import test_tabs { BrowserTab, css, open_tab, wait }
-import ./long_voyage { Recording }
-import ./playing {
-  all_that_is_saved, ask_for, bay_card, bay_move, load, cards, close_the_bay, drain_the_lake,
-  figures, fill_room, lay, long_card, open_bay, open_game, open_long_voyage, press_on_card,
-  resume_chart, room_listing, saved_charts, shown_map,
+import ./long_voyage
+import ./helpers/charts { bay_card, cards, long_card, press_on_card, resume_chart, room_listing }
+import ./helpers/playing { ask_for, close_the_bay, drain_the_lake, lay }
+import ./helpers/reading { caught_up, figures, not_kept, room_is_full, shown_map }
+import ./helpers/saves {
+  all_that_is_saved, fill_room, save_unheard, saved_charts, saved_room, saved_voyage,
 }
+import ./helpers/voyages { bay_move, load, open_bay, open_game, open_long_voyage }
 
 with test_tabs
-
-const full = "The chart room is full."
-const unsaved = "The map couldn't be kept, because this browser won't save it."
 
 test "a voyage is kept without its undone moves, and the page says so" {
   set_time_limit(120s)
@@ -38,8 +36,8 @@ test "a voyage whose moves are all undone isn't kept, and needs no space" {
 test "if the voyage can't be kept, nothing changes unless the player agrees to lose it" {
   set_time_limit(120s)
   tab = open_bay()
-  reason = each(full, unsaved)
-  if reason == full { fill_room(tab) } else { tab.set_storage_full(true) }
+  reason = each(room_is_full, not_kept)
+  if reason == room_is_full { fill_room(tab) } else { tab.set_storage_full(true) }
   (before, charts) = (all_that_is_saved(tab), saved_charts(tab))
   ask_for(tab, "Random deal")
   expect tab.is_visible(reason)
@@ -71,7 +69,7 @@ test "agreeing to lose one voyage doesn't lose the moves that another tab makes 
   ask_for(first, "Random deal")
   drain_the_lake(second)
   first.click("Go on and lose it")
-  expect first.is_visible(full)
+  expect first.is_visible(room_is_full)
   expect first.is_visible(
     "If you go on, you'll lose your own voyage: 1 January 1970, with 2 moves."
   )
@@ -86,10 +84,9 @@ test "a tab that has missed some moves catches up, and keeps nothing" {
   if is_asked { fill_room(tab) }
   before = saved_charts(tab)
   if is_asked { ask_for(tab, "Random deal") }
-  missed = Recording { seed: 20_821, moves: long_voyage.recording().moves[..39] }
-  tab.store(:local, "voyage", json.encode(missed), is_heard: false)
+  save_unheard(tab, long_voyage.recording_to(39))
   if is_asked { tab.click("Go on and lose it") } else { ask_for(tab, "Random deal") }
-  expect tab.is_visible("Another tab had played on, so this one has caught up instead.")
+  expect tab.is_visible(caught_up)
   expect figures(tab) == "209 7 1" and saved_charts(tab) == before
 }
 
@@ -125,7 +122,7 @@ test "a resumed chart is the voyage that it was, with its undos and no redo" {
   for _ in 0..49 { tab.press("ctrl+z") }
   tab.click("Undo")
   expect tab.is_disabled("Undo")
-  expect json.decode<Recording>(tab.stored(:local, "voyage") else "").moves.size == 100
+  expect saved_voyage(tab).moves.size == 100
 }
 
 test "resuming works in a full room, and deleting makes space" {
@@ -162,7 +159,7 @@ test "a chart that another tab has deleted isn't resumed, and the room doesn't o
   tab = open_bay()
   fill_room(tab)
   tab.click("Chart room")
-  var other = room.Room(tab.stored(:local, "charts") else "")
+  var other = saved_room(tab)
   other.remove(copy other.charts[0].course)
   expect other.keep(KeptChart(long_voyage.after(2), :shared))
   tab.store(:local, "charts", other.to_saved(), is_heard: false)
@@ -189,7 +186,7 @@ test "a swap that can't be saved changes nothing, and going on doesn't lose the 
   if each(true, false) { tab.set_storage_full(true) } else { leave_space_for(tab, 2000) }
   before = all_that_is_saved(tab)
   resume_chart(tab, 1)
-  expect tab.is_visible(unsaved)
+  expect tab.is_visible(not_kept)
   tab.click("Don't go on")
   expect all_that_is_saved(tab) == before and cards(tab).size == 1
   tab.click("Close the chart room")

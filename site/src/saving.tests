@@ -3,14 +3,13 @@ import json
 import test_tabs { BrowserTab, css, open_tab, wait }
 import ./cluster { Pose }
 import ./grid
-import ./long_voyage { Recording }
-import ./playing {
-  ask_for, bay_move, open_bay, play_long_move, caught_up, fail_to_save, figures, lay,
-  open_long_voyage, saved_voyage,
-}
+import ./long_voyage
 import ./records { Records }
-import ./room { Room }
 import ./voyage { Move, Voyage }
+import ./helpers/playing { ask_for, lay, play_long_move }
+import ./helpers/reading { caught_up, figures }
+import ./helpers/saves { fail_to_save, save_unheard, saved_room, saved_voyage }
+import ./helpers/voyages { bay_move, open_bay, open_long_voyage }
 
 with test_tabs
 
@@ -25,7 +24,7 @@ fn let_happen(tab: BrowserTab, meanwhile: Meanwhile) -> List<Move>? {
     :unheard_move => {
       var theirs = saved_voyage(tab)
       theirs.moves.push(bay_move)
-      tab.store(:local, "voyage", json.encode(theirs), is_heard: false)
+      save_unheard(tab, theirs)
     }
     :new_deal => ask_for(open_tab("/"), "Random deal")
     :save_removed => tab.store(:local, "voyage", none)
@@ -55,7 +54,7 @@ test "after a failed save, every move is saved or gives way to another tab's, wi
     expect saved == standing
   } else if deed == :sail {
     expect saved.is_empty()
-    expect Room(tab.stored(:local, "charts") else "").charts[0].course.unpacked() == standing
+    expect saved_room(tab).charts[0].course.unpacked() == standing
   } else {
     expect if deed == :lay { saved[..saved.size - 1] == standing } else { saved == standing[..1] }
   }
@@ -101,9 +100,7 @@ test "two tabs that have both failed to save end up in step" {
 test "if no save had failed, the message that a tab has caught up goes by itself" {
   set_time_limit(120s)
   tab = open_long_voyage(3)
-  long = long_voyage.recording()
-  missed = Recording { ..long, moves: long.moves[..39] }
-  tab.store(:local, "voyage", json.encode(missed), is_heard: false)
+  save_unheard(tab, long_voyage.recording_to(39))
   tab.click("Undo")
   expect figures(tab) == "209 7 1" and tab.is_visible(caught_up)
   wait(10s)

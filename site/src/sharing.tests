@@ -1,18 +1,17 @@
 import test_tabs { BrowserTab, css, open_tab, wait }
 import ./long_voyage
-import ./playing {
-  all_that_is_saved, ask_for, banner, bay_card, bay_move, cards, figures, fill_room, go_to_move,
-  load, long_card, lookout, open_bay, open_game, open_long_voyage, press_on_card, room_listing,
-  shown_map,
+import ./helpers/charts { bay_card, cards, go_to_move, long_card, press_on_card, room_listing }
+import ./helpers/playing { ask_for }
+import ./helpers/reading { banner, figures, lookout, shown_map }
+import ./helpers/saves { all_that_is_saved, fill_room }
+import ./helpers/voyages {
+  address_of, bay_move, load, long_address, open_bay, open_game, open_long_voyage,
 }
 
 with test_tabs
 
 const damaged = "That link is damaged."
 const shared_card = long_card.replace("2027 |", "2027 | Shared |")
-
-fn address_of(charted: Course) -> Text { "/#{link.encode(charted) else ""}" }
-fn long_address(move_count: Size) -> Text { address_of(Course(long_voyage.after(move_count))) }
 
 // The link that ends what was copied, without its site.
 fn copied_address(tab: BrowserTab) -> Text {

@@ -1,9 +1,9 @@
 // The page can be played in any window that's at least 320 wide and 160 high.
 import test_tabs { BrowserTab, css, open_tab }
-import ./playing { aim_long_move, ask_for, figures, hold, lay, lookout, open_by_touch }
-import ./course { Course }
-import ./link
-import ./long_voyage
+import ./helpers/boxes { expect_in_window, is_within_width }
+import ./helpers/playing { aim_long_move, ask_for, hold, lay }
+import ./helpers/reading { figures, lookout }
+import ./helpers/voyages { long_address, open_by_touch }
 
 with test_tabs
 
@@ -29,17 +29,10 @@ test "in half of a phone's screen, there's a map and a warning below it" {
 const widths = [320, 412, 551, 552, 800, 1152, 1153, 1920]
 const heights = [160, 220, 273, 274, 300, 360, 481, 700]
 
-fn expect_in_window(tab: BrowserTab, selector: Str, width: Int, height: Int) {
-  for box in tab.bounding_boxes(css(selector)) {
-    expect box.x >= 0.0 and box.x + box.width <= F64(width)
-    expect box.y >= 0.0 and box.y + box.height <= F64(height)
-  }
-}
-
 fn expect_a_map(tab: BrowserTab, width: Int, height: Int) {
   tab.resize(width, height)
   map = tab.bounding_box(css(".chart"))
-  expect map.width >= 200.0 and map.x >= 0.0 and map.x + map.width <= F64(width)
+  expect map.width >= 200.0 and is_within_width(map, width)
   expect not tab.overflows_horizontally(css("html, .helm, .lookout"))
 
   // Nothing is squeezed out of its panel and under the next.
@@ -79,7 +72,7 @@ test "a long forecast shows whole in a small window" {
 test "at any size a viewed chart has a map, and its controls can be reached" {
   set_time_limit(120s)
   width = each(widths)
-  tab = open_tab("/#{link.encode(Course(long_voyage.after(39))) else ""}")
+  tab = open_tab(long_address(39))
   for height in heights {
     expect_a_map(tab, width, height)
     for control in ["Previous move", "Back to my voyage"] { tab.hover(control) }

@@ -1,9 +1,11 @@
 // Moves that cut a place in two and join it to others, on the deal for seed 0.
 import test_tabs { BrowserTab, css }
 import ./cluster { Pose }
-import ./playing { figures, hold, lookout, open_game }
 import ./sketches { at }
 import ./voyage { Move, Voyage }
+import ./helpers/playing { hold }
+import ./helpers/reading { figures, lookout }
+import ./helpers/voyages { open_game }
 
 const cove = Move { slot: 2, pose: Pose {}, column: 1, row: 9 }
 const turned_strait = Move { slot: 1, pose: Pose { turns: 2 }, column: 4, row: 7 }

@@ -1,10 +1,12 @@
 import test_tabs { BrowserTab, css, open_tab, wait }
 import ./long_voyage
-import ./playing {
-  all_that_is_saved, banner, close_the_bay, drain_the_lake, figures, go_to_move, load, lookout,
-  open_bay, open_game, press_on_card, shown_map,
-}
 import ./room { KeptChart, Room }
+import ./helpers/boxes { expect_in_window }
+import ./helpers/charts { go_to_move, press_on_card }
+import ./helpers/playing { close_the_bay, drain_the_lake }
+import ./helpers/reading { banner, figures, lookout, shown_map }
+import ./helpers/saves { all_that_is_saved }
+import ./helpers/voyages { load, open_bay, open_game }
 
 with test_tabs
 
@@ -117,8 +119,6 @@ test "the viewed map and its controls for stepping are on the screen together" {
   ] {
     tab.resize(width, height)
     expect not tab.overflows_horizontally(css("html, .helm"))
-    for box in tab.bounding_boxes(css(".chart, #banner, .stepper")) {
-      expect box.y >= 0.0 and box.y + box.height <= F64(height)
-    }
+    expect_in_window(tab, ".chart, #banner, .stepper", width, height)
   }
 }

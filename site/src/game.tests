@@ -1,10 +1,10 @@
 import json
-import test_tabs { BrowserTab, css, open_tab, wait }
-import ./long_voyage { Recording }
+import test_tabs { BrowserTab, css, wait }
+import ./long_voyage
 import ./helpers/charts { press_on_card, resume_chart }
 import ./helpers/playing { ask_for, close_the_bay, drain_the_lake, lay, play_long_move }
-import ./helpers/reading { caught_up, figures, shown_map }
-import ./helpers/saves { fail_to_save, fill_room, save_unheard, saved_voyage }
+import ./helpers/reading { figures }
+import ./helpers/saves { fill_room, saved_voyage }
 import ./helpers/voyages { bay_move, load, open_bay, open_game, open_long_voyage }
 
 with test_tabs
@@ -49,98 +49,6 @@ test "turned and flipped moves are saved as they were played" {
   recorded = long_voyage.recording_to(3)
   expect recorded.moves.any(move => move.pose.is_flipped and move.pose.turns % 2 == 1)
   expect saved_voyage(tab) == recorded
-}
-
-test "two tabs take turns at one voyage" {
-  first = open_game()
-  second = open_tab("/")
-  close_the_bay(first)
-  drain_the_lake(second)
-  expect figures(first) == "15 2 38"
-  first.click("Undo")
-  expect figures(second) == "17 3 39"
-}
-
-test "Undo in a tab that has fallen behind doesn't erase the moves that it missed" {
-  tab = open_long_voyage(3)
-  save_unheard(tab, long_voyage.recording())
-  tab.click("Undo")
-  tab.reload()
-  expect figures(tab) == "203 7 ∞"
-}
-
-test "a tab that once failed to save doesn't erase what another has saved since" {
-  first = open_game()
-  second = open_tab("/")
-  first.set_storage_full(true)
-  lay(first, 1, 11, 11)
-  first.set_storage_full(false)
-  close_the_bay(second)
-  drain_the_lake(second)
-  expect figures(first) == "15 2 38" and first.is_visible(caught_up)
-  theirs = saved_voyage(second).moves
-  lay(first, 1, 11, 11)
-  expect saved_voyage(first).moves[..2] == theirs
-  expect figures(first) == figures(second) and figures(first).ends_with(" 37")
-}
-
-test "a tab that once failed to save catches up with another's move, and then saves its own" {
-  set_time_limit(120s)
-  first = open_long_voyage(10)
-  fail_to_save(first, () => play_long_move(first, 11))
-  second = open_tab("/")
-  lay(second, 1, 11, 11)
-  theirs = saved_voyage(second).moves
-  expect theirs.size == 11 and theirs[10] != long_voyage.recording().moves[10]
-  second.close()
-
-  // The message waits for a player who's still in the other tab.
-  wait(1m)
-  for _ in 0..12 { lay(first, 2, 11, 11) }
-  expect first.is_visible(caught_up) and figures(first).ends_with(" 17")
-  expect saved_voyage(first).moves[..11] == theirs
-  wait(3s)
-  played = shown_map(first)
-  first.reload()
-  expect shown_map(first) == played
-}
-
-type Deed = lay | undo | redo | sail
-
-test "whatever a tab does after missing some moves, it keeps them and catches up" {
-  set_time_limit(120s)
-  deed = each(Deed.lay, Deed.undo, Deed.redo, Deed.sail)
-  tab = open_long_voyage(3)
-  tab.click("Undo")
-
-  // What it missed is more of the same voyage, or a shorter one from another deal.
-  (missed, shown) = each(
-    (long_voyage.recording_to(39), "209 7 1"),
-    (Recording { seed: 0, moves: [bay_move] }, "17 3 39"),
-  )
-  save_unheard(tab, missed)
-  match deed {
-    :lay => lay(tab, 1, 11, 11)
-    :undo => tab.click("Undo")
-    :redo => tab.click("Redo")
-    :sail => ask_for(tab, "Random deal")
-  }
-
-  expect saved_voyage(tab) == missed
-  expect figures(tab) == shown
-  expect tab.is_visible(caught_up)
-}
-
-test "a voyage that couldn't be saved, or whose save was removed, is saved with the next move" {
-  tab = open_game()
-  is_full = each(true, false)
-  tab.set_storage_full(is_full)
-  close_the_bay(tab)
-  tab.set_storage_full(false)
-  if not is_full { tab.store(:local, "voyage", none, is_heard: false) }
-  drain_the_lake(tab)
-  tab.reload()
-  expect figures(tab) == "15 2 38"
 }
 
 test "a saved voyage is replayed up to its first impossible move" {

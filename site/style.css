@@ -8,13 +8,8 @@
   --paper-shade: #efe5cb;
   --ink: #22343c;
   --faded-ink: #5d6560;
-  --lookout-height: 3.25rem;
   --font-heading: "Iowan Old Style", "Palatino Linotype", Palatino, Georgia, serif;
   --radius: 10px;
-}
-
-@media (max-width: 40rem), (max-height: 30rem) {
-  :root { --lookout-height: 4.1rem; }
 }
 
 h2 { font-family: var(--font-heading); }
@@ -63,30 +58,4 @@ dialog h2 { font-size: 1.6rem; }
 
 @media (prefers-reduced-motion: reduce) {
   * { animation: none !important; transition: none !important; }
-}
-
-/* Messages leave the top buttons, the hand and Place clear. On a wide screen they're over the log,
-   and otherwise over the map. The list sets its own height inline, so only !important changes that. */
-.toasts { max-width: 18rem; }
-
-@media (max-width: 72rem), (max-height: 30rem) {
-  .toasts {
-    --toasts-inset: 0 auto auto 0;
-
-    max-width: var(--map-size);
-    max-height: var(--map-size) !important;
-    padding: 8px;
-    overflow-y: auto;
-  }
-}
-
-/* Where app.css has one column, the map scrolls away, so messages.stet finds the gap. */
-@media (max-width: 72rem) and (max-aspect-ratio: 11/10),
-  (width < calc(22rem + 200px)), (height < calc(4.1rem + 208px)) {
-  .toasts {
-    --toasts-inset: var(--gap-top) 0 auto auto;
-
-    max-width: 100vw;
-    max-height: var(--gap-height) !important;
-  }
 }

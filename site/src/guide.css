@@ -31,6 +31,7 @@
 .entry :global(.portrait) { width: 11rem; }
 .entry > * { margin: 0; }
 
+/* This is for a low, wide window. Its 72rem is the width at which app.css begins three columns. */
 @media (max-height: 45rem) and (min-width: 72rem) {
   .species { grid-template-columns: repeat(4, 1fr); }
   .rumor { font-size: 0.85rem; }

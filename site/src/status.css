@@ -15,7 +15,10 @@
 .deal button { flex: none; background: #ffffff1c; color: inherit; font-size: 0.8rem; }
 .deal button:hover { background: #ffffff33; }
 
-/* Its height is fixed, so that the map doesn't move under the pointer as the words change. */
+/* Its height is fixed, so that the map doesn't move under the pointer as the words change. The layouts
+   in app.css leave room for that height. */
+:global(main) { --lookout-height: 3.25rem; }
+
 .lookout {
   display: flex;
   align-items: center;
@@ -34,7 +37,10 @@
 .lookout b { font-size: 1.15rem; color: #ffdf80; }
 .lookout button { background: #ffdf80; color: var(--ink); font-weight: 700; }
 
+/* In a small window the forecast has more lines, and Place goes below the gain. The media queries in
+   app.css spell out this 30rem and this 4.1rem, so change those with them. */
 @media (max-width: 40rem), (max-height: 30rem) {
+  :global(main) { --lookout-height: 4.1rem; }
   .lookout { padding: 0 8px; font-size: 0.78rem; }
   .lookout div { flex-direction: column; }
   .lookout b { font-size: 0.95rem; line-height: 1.2; }

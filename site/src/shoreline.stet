@@ -5,6 +5,7 @@ import ./grid { Square, column_of, row_of }
 // The width of a square, in the drawing's units.
 pub const unit = 40.0
 
+// This is measured in those units, from the map's top left corner.
 pub data Point { x: F64, y: F64 }
 
 pub fn center_of(square: Square) -> Point {

@@ -8,7 +8,6 @@ import ./aim
 import ./archive
 import ./board { Board }
 import ./calendar
-import ./chart { Chart }
 import ./chart_room { ChartRoom }
 import ./daily
 import ./double_clicks
@@ -20,6 +19,7 @@ import ./hand { Hand }
 import ./harbor { Harbor }
 import ./help { Help }
 import ./logbook { Logbook }
+import ./map_view { MapView }
 import ./messages { Messages }
 import ./sailing
 import ./saving
@@ -136,7 +136,7 @@ view Page() {
       </section>
     }
     <section class="waters">
-      if viewing.is_open { <Chart/> } else { <Board/> }
+      if viewing.is_open { <MapView/> } else { <Board/> }
       <div class="foot">
         <Lookout/>
         // Left to themselves, notices such as that of a failed save would cover Place or the hand.

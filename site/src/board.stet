@@ -1,7 +1,7 @@
 // The map as something to play on, by mouse, finger or keys.
 import ./aim
-import ./chart { Chart }
 import ./game
+import ./map_view { MapView }
 import ./pointer
 import ./shoreline { unit }
 import ./voyage { Outcome }
@@ -22,9 +22,9 @@ pub view Board() {
     on.contextmenu.prevent={if aim.is_by_mouse { aim.turn() }}
     on.keydown={steer(event)}
   >
-    <Chart>
+    <MapView>
       if aim.outcome is some(outcome) { <Ghost outcome={outcome}/> }
-    </Chart>
+    </MapView>
   </div>
 }
 

@@ -3,8 +3,8 @@ import icons { Icon }
 import widgets/dialog
 import widgets/toasts
 import ./archive
-import ./chart { SmallMap }
 import ./deck
+import ./map_view { SmallMap }
 import ./room { KeptChart, capacity }
 import ./sailing { Heading }
 import ./sharing

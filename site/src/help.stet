@@ -1,9 +1,9 @@
 // How to play. Its pictures are small maps that the real rules have surveyed.
 import widgets/dialog
 import ./atlas { Atlas }
-import ./chart { Shores }
 import ./cluster { Cluster }
 import ./link
+import ./map_view { Shores }
 import ./room
 import ./shoreline { unit }
 import ./voyage

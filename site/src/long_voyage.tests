@@ -113,7 +113,7 @@ fn rows_of(atlas: Atlas) -> List<Text> {
 }
 
 // The map, and beside it each place's depth and name in reading order.
-fn chart_of(atlas: Atlas) -> Text {
+fn sketch_of(atlas: Atlas) -> Text {
   var rows = rows_of(atlas)
   for i, place in atlas.places[1..] { rows[i].add("  {place.depth} {place.title.name}") }
   rows.join("\n")
@@ -125,8 +125,8 @@ test "a long saved voyage comes back with the same maps, names and wonder" {
   for i, move in saved.moves {
     covered = (game.patches(move) else []).map(patch => patch.square).sorted().map(it => "{it}")
     expect game.play(move)
-    if game.moves.size == 40 { expect chart_of(game.atlas) == after_40_moves }
-    if game.moves.size == 160 { expect chart_of(game.atlas) == after_160_moves }
+    if game.moves.size == 40 { expect sketch_of(game.atlas) == after_40_moves }
+    if game.moves.size == 160 { expect sketch_of(game.atlas) == after_160_moves }
 
     wonder.push("{game.score()}")
     names = game.atlas.places.map(place => place.title.name)

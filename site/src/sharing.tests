@@ -40,7 +40,7 @@ test "a friend sees the whole voyage by its link, and their own is left alone" {
   friend.click("Copy link")
   expect copied_address(friend) == long_address(160)
   friend.click("To the start")
-  friend.click(css(".chart"))
+  friend.click(css(".map"))
   friend.press("ctrl+z")
   expect figures(friend) == "8 2 40" and friend.value("Move") == "0"
 

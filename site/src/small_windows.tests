@@ -31,7 +31,7 @@ const heights = [160, 220, 273, 274, 300, 360, 481, 700]
 
 fn expect_a_map(tab: BrowserTab, width: Int, height: Int) {
   tab.resize(width, height)
-  map = tab.bounding_box(css(".chart"))
+  map = tab.bounding_box(css(".map"))
   expect map.width >= 200.0 and is_within_width(map, width)
   expect not tab.overflows_horizontally(css("html, .helm, .lookout"))
 

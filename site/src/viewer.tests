@@ -89,7 +89,7 @@ test "viewing changes nothing, and the voyage still has its undo and redo afterw
   mine = shown_map(tab)
   view_long_chart(tab)
   (before, viewed) = (all_that_is_saved(tab), shown_map(tab))
-  tab.click(css(".chart"))
+  tab.click(css(".map"))
   for pressed in ["1", "up", "enter", "ctrl+z", "ctrl+z", "ctrl+shift+z"] { tab.press(pressed) }
   expect shown_map(tab) == viewed
   go_to_move(tab, 40)
@@ -119,6 +119,6 @@ test "the viewed map and its controls for stepping are on the screen together" {
   ] {
     tab.resize(width, height)
     expect not tab.overflows_horizontally(css("html, .helm"))
-    expect_in_window(tab, ".chart, #banner, .stepper", width, height)
+    expect_in_window(tab, ".map, #banner, .stepper", width, height)
   }
 }

@@ -13,10 +13,10 @@ pub fn lookout(tab: BrowserTab) -> Text { tab.texts(css("#lookout")).join("") }
 
 // The figures, the tree, the log, and the map's names, animals and shores.
 pub fn shown_map(tab: BrowserTab) -> List<Text> {
-  drawn = List.filled_by(12, depth => "{tab.count(css(".chart .depth-{depth} .animal"))}")
+  drawn = List.filled_by(12, depth => "{tab.count(css(".map .depth-{depth} .animal"))}")
   shores = List.filled_by(
-    tab.count(css(".chart .shore")),
-    i => tab.attribute(css(".chart .shore:nth-of-type({i + 1}) .ground"), "d") else "",
+    tab.count(css(".map .shore")),
+    i => tab.attribute(css(".map .shore:nth-of-type({i + 1}) .ground"), "d") else "",
   )
   tab.texts(css(".figures dd, #deal, [role=treeitem], .log p, .life text")) + drawn + shores
 }

@@ -12,7 +12,7 @@ test "the map opens with six islands and a lake" {
 }
 
 fn census(tab: BrowserTab) -> List<Int> {
-  ["puffin", "frog", "hedgehog"].map(name => tab.count(css(".chart .animal-{name}")))
+  ["puffin", "frog", "hedgehog"].map(name => tab.count(css(".map .animal-{name}")))
 }
 
 test "the animals on the map are the ones that are scored" {
@@ -47,7 +47,7 @@ test "the new lake and its island are drawn on their own squares" {
   tab = open_game()
   close_the_bay(tab)
   tab.reload()
-  map = tab.bounding_box(css(".chart"))
+  map = tab.bounding_box(css(".map"))
   squares = [2, 3].map(depth => {
     box = tab.bounding_boxes(css(".shore.depth-{depth} .ground")).last()
       else panic("it isn't drawn")

@@ -1,4 +1,4 @@
-.chart {
+.map {
   display: block;
   width: 100%;
   user-select: none;

@@ -1,4 +1,4 @@
-// The map.
+// Draws a map, whether of the voyage that's being played or of a chart that's being viewed.
 import ./atlas { Atlas }
 import ./family
 import ./grid { side }
@@ -10,8 +10,8 @@ import ./viewing
 
 const extent = F64(side) * unit
 
-pub view Chart(children: view()) {
-  <svg class="chart" viewBox="0 0 {extent} {extent}" role="img" aria-label="The map">
+pub view MapView(children: view()) {
+  <svg class="map" viewBox="0 0 {extent} {extent}" role="img" aria-label="The map">
     <Shores atlas={viewing.shown.atlas}/>
     <path class="graticule" d={graticule}/>
     if family.picked is some(place) {

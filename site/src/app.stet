@@ -89,18 +89,19 @@ fn perform(wanted: Action) {
   }
 }
 
+// The dialogs that the top buttons open. The result shows only while none of them is open.
+type TopDialog = help | harbor | chart_room
+
 view Page() {
   var listener = shortcuts.Listener()
-  var is_in_harbor = false
-  var is_in_chart_room = false
-  var shows_help = false
+  var open_dialog: TopDialog? = none
   live offered = if viewing.is_open { @viewing_commands } else { commands }
 
   // A link may be opened in this same tab, and nothing should cover its chart.
   task uncover {
     restart on router.fragment()
 
-    (@is_in_harbor, @is_in_chart_room, @shows_help) = (false, false, false)
+    @open_dialog = none
   }
 
   <main
@@ -111,13 +112,13 @@ view Page() {
     <header class="masthead">
       <h1>"Islands " <em>"Within"</em> " Lakes"</h1>
       <nav>
-        <button aria-label="How to play" on.click={@shows_help = true}>
+        <button aria-label="How to play" on.click={@open_dialog = :help}>
           <Icon name={icons.circle_question_mark}/><span>"How to play"</span>
         </button>
-        <button aria-label="Chart room" on.click={@is_in_chart_room = true}>
+        <button aria-label="Chart room" on.click={@open_dialog = :chart_room}>
           <Icon name={icons.map}/><span>"Chart room"</span>
         </button>
-        <button aria-label="New voyage" on.click={@is_in_harbor = true}>
+        <button aria-label="New voyage" on.click={@open_dialog = :harbor}>
           <Icon name={icons.sailboat}/><span>"New voyage"</span>
         </button>
       </nav>
@@ -151,14 +152,14 @@ view Page() {
     <section class="guide panel">
       if viewing.is_open { <Census/> } else { <FieldGuide/> }
     </section>
-    if @shows_help {
-      <Help on.close={@shows_help = false}><shortcuts.Sheet commands={commands}/></Help>
-    } else if @is_in_harbor {
-      <Harbor on.close={@is_in_harbor = false}/>
-    } else if @is_in_chart_room {
-      <ChartRoom on.close={@is_in_chart_room = false}/>
-    } else if game.shows_result and not viewing.is_open {
-      <Ending on.close={game.dismiss_result()} on.restart={@is_in_harbor = true}/>
+    match @open_dialog {
+      some(:help) =>
+        <Help on.close={@open_dialog = none}><shortcuts.Sheet commands={commands}/></Help>
+      some(:harbor) => <Harbor on.close={@open_dialog = none}/>
+      some(:chart_room) => <ChartRoom on.close={@open_dialog = none}/>
+      none => if game.shows_result and not viewing.is_open {
+        <Ending on.close={game.dismiss_result()} on.restart={@open_dialog = :harbor}/>
+      }
     }
     <dialog.ConfirmDialog/>
     <Messages/>

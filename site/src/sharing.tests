@@ -4,7 +4,9 @@ import ./helpers/charts { bay_card, cards, go_to_move, long_card, press_on_card,
 import ./helpers/playing { ask_for }
 import ./helpers/reading { banner, figures, lookout, shown_map }
 import ./helpers/saves { all_that_is_saved, fill_room }
-import ./helpers/voyages { address_of, bay_move, load, long_address, open_bay, open_game, open_long_voyage }
+import ./helpers/voyages {
+  address_of, bay_move, load, long_address, open_bay, open_game, open_long_voyage,
+}
 
 with test_tabs
 

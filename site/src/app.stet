@@ -153,8 +153,9 @@ view Page() {
       if viewing.is_open { <Census/> } else { <FieldGuide/> }
     </section>
     match @open_dialog {
-      some(:help) =>
-        <Help on.close={@open_dialog = none}><shortcuts.Sheet commands={commands}/></Help>
+      some(:help) => <Help on.close={@open_dialog = none}>
+        <shortcuts.Sheet commands={commands}/>
+      </Help>
       some(:harbor) => <Harbor on.close={@open_dialog = none}/>
       some(:chart_room) => <ChartRoom on.close={@open_dialog = none}/>
       none => if game.shows_result and not viewing.is_open {

@@ -6,7 +6,9 @@ import ./helpers/charts { finished_card, resume_chart, room_listing }
 import ./helpers/playing { ask_for, lay, play_long_move }
 import ./helpers/reading { banner, figures, not_kept, room_is_full, shown_map }
 import ./helpers/saves { all_that_is_saved, fail_to_save, fill_room, saved_charts }
-import ./helpers/voyages { address_of, bay_move, load, long_address, long_voyage_clock, open_long_voyage }
+import ./helpers/voyages {
+  address_of, bay_move, load, long_address, long_voyage_clock, open_long_voyage,
+}
 
 with test_tabs
 

@@ -25,7 +25,9 @@ var gesture = Gesture.idle
 var resting_at: Spot? = none
 
 // Either finger of a pinch may land off the map, so this hears every press before the map does.
-pub fn listen() { window.on_pointerdown(event => begin_gesture(event), capture: true) }
+pub fn listen() {
+  window.on_pointerdown(event => begin_gesture(event), capture: true)
+}
 
 // Any press ends the gesture before it.
 fn begin_gesture(event: browser.PointerEvent) {

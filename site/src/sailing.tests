@@ -3,7 +3,9 @@ import ./long_voyage
 import ./helpers/charts { bay_card, cards, long_card, press_on_card, resume_chart, room_listing }
 import ./helpers/playing { ask_for, close_the_bay, drain_the_lake, lay }
 import ./helpers/reading { caught_up, figures, not_kept, room_is_full, shown_map }
-import ./helpers/saves { all_that_is_saved, fill_room, save_unheard, saved_charts, saved_room, saved_voyage }
+import ./helpers/saves {
+  all_that_is_saved, fill_room, save_unheard, saved_charts, saved_room, saved_voyage,
+}
 import ./helpers/voyages { bay_move, load, open_bay, open_game, open_long_voyage }
 
 with test_tabs

@@ -1,9 +1,21 @@
-import test_tabs { css, open_blank_tab }
+import test_tabs { css, open_blank_tab, open_tab }
 import ./helpers/boxes { expect_controls_clear, expect_in_window }
 import ./helpers/playing { ask_for, close_the_bay, hold, lay }
+import ./helpers/reading { figures, lookout }
 import ./helpers/voyages { load, long_address, open_game, open_long_voyage }
 
 with test_tabs
+
+test "README.md's first ring closes as it says" {
+  tab = open_tab("/#0100000000000000000000aa096e2c")
+  tab.click("Sail this deal")
+  expect tab.texts(css("#deal")) == ["1 January 1970"] and figures(tab) == "8 2 40"
+  for pressed in ["1", "up", "right", "down", "down", "down", "down"] { tab.press(pressed) }
+  expect lookout(tab)
+    == "A new lake forms on Pebblestead Island. Cinderhaven Island reaches depth 3."
+  tab.press("enter")
+  expect figures(tab) == "17 3 39" and tab.texts(css("[role=treeitem]")).has("Loch Willowness 2")
+}
 
 test "the help's pictures show what their captions say" {
   tab = open_game()

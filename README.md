@@ -88,9 +88,9 @@ loses its moves from the first impossible one, and one that can't be read is set
 has missed another's moves catches up with them, in place of whatever step you asked for.
 
 If the browser won't save, the page says so and you may play on. It tries again at each step, and as
-the tab is closed or reloaded. If another tab saves a voyage that has moves first, the unsaved moves
-give way, and the message that says so stays until it's dismissed. A voyage with no moves is saved
-over instead.
+the tab is closed or reloaded. If another tab saves a voyage that has moves before then, the unsaved
+moves give way, and the message that says so stays until it's dismissed. They don't give way to a
+voyage with no moves, but are saved over it.
 
 ### Opening on today's deal
 
@@ -102,9 +102,10 @@ When the page is opened or reloaded, it starts today's deal by itself if all of 
   playing, even for a deal that started by itself. Opening the page doesn't, and nor does a key that
   does nothing, or asking for a new voyage and then not going on.
 
-The page then says "Here's today's deal." in place of the old result. Any tab that was left open
-follows, unless its own last save failed. If a finished voyage can't be kept as a chart, it stays
-and shows its result. The page says why, asks nothing, and tries again at the next opening.
+The page then says "Here's today's deal." in place of the old result. A tab that was left open
+follows the new save, unless its own last save failed. If a finished voyage can't be kept as a
+chart, it stays and shows its result. The page says why, asks nothing, and tries again at the next
+opening.
 
 Days change at the player's own midnight, though not on a page that's left open. The day of play is
 the date on their clock at the time, so if the clock is put back, a voyage stays until that date has
@@ -114,15 +115,15 @@ passed. One that was saved before days of play were recorded stays until it's ne
 
 A **chart** is a voyage that has been kept. It has the deal and the moves, without any that were
 undone. Before a voyage that has a move is replaced, it's kept in the chart room, which lists the
-latest first. Each card shows a small map, the deal, the moves, the depth and the wonder, and the
-wonder after move 40 if it got that far. Keeping the same deal and moves again only brings that
+latest kept first. Each card shows a small map, the deal, the moves, the depth and the wonder, and
+the wonder after move 40 if it got that far. Keeping the same deal and moves again only brings that
 chart to the top.
 
-The room holds 30 charts. If it's full, or the browser won't save, nothing changes and the page says
-why. If you had asked to replace your voyage, you may then go on and lose it. You agree to lose only
-the voyage that you were asked about, so if another tab changes it meanwhile, you're asked again. A
-saved chart that can't be read isn't listed, but its text is left alone, and so are the other
-charts.
+The room holds 30 charts, and never drops one to make space. If it's full, or the browser won't
+save, nothing changes and the page says why. If you had asked to replace your voyage, you may then
+go on and lose it. You agree to lose only the voyage that you were asked about, so if another tab
+changes it meanwhile, you're asked again. A saved chart that can't be read isn't listed, but its
+text is left alone, and so are the other charts.
 
 - **Resume** swaps a chart with your voyage, so it works in a full room. The chart has the hand and
   the undos that it had when last kept, and no redo, and it leaves the room only once it's saved as
@@ -216,7 +217,7 @@ The page itself has these:
   sideways.
 - In a window that's too short to leave them a gap, messages may cover the top buttons or the hand.
   On a phone, they may cover part of the chart room until they fade.
-- Loading, viewing or resuming a voyage replays all of it, which takes about a second for 500 moves,
+- Loading, viewing or resuming a voyage replays all of it, which can take a second for 500 moves,
   and four for 2,000.
 - Stet's pages are experimental, and this one has only been tried in Chromium.
 
@@ -262,9 +263,9 @@ return. Working out a move is proved to end, but that it never panics is only te
   keeping a link's chart saves only the room. The rest of viewing, and that a resumed chart is as it
   was, are only tested.
 - **Links.** A chart has a link just when it has at most 1,000 moves. The link reads back the same,
-  and keeps to its 300 characters. One that's cut short after the #, or has an impossible move or
-  too many, is refused. That a sound link opens, and one with a changed character doesn't, are only
-  tested.
+  and adds at most 300 characters for 40 moves. One that's cut short after the #, or has an
+  impossible move or too many, is refused. That a sound link opens, and one with a changed character
+  doesn't, are only tested.
 
 **Everything else is only tested.** That includes undo and redo, saving the voyage, keeping tabs in
 step, which presses aim and place, and all that the page draws. The page's tests use a mouse,
@@ -278,8 +279,8 @@ long_voyage.tests, course.tests or link.tests, the change would rewrite people's
 links.**
 
 Speed is measured by hand. The room isn't read until it's needed, and it opens in about a fifth of a
-second with 30 charts of any length up to 2,000 moves. Opening on today's deal takes about as long
-as a reload.
+second with 30 charts of 160 moves or of 2,000. Opening on today's deal takes about as long as a
+reload.
 
 ## The code
 

@@ -44,6 +44,7 @@ claim never uses game.start except [sailing.set_out, sailing.start_unasked]
 claim never uses game.resume except [sailing.set_out, sailing.start_unasked]
 claim never uses game.resume_if_saved except [sailing.set_out, sailing.start_unasked]
 claim never uses game.take_up except [saving.load]
+claim never uses saving.sync except [game.sync]
 
 // Unless the player asks, only today's deal starts, only if the voyage gives way on that day, and
 // never at the cost of the voyage.
